@@ -1,0 +1,101 @@
+// Time on the mill's wall clock, in whole minutes.
+
+// Minutes since the start of 1970, for the years 0 to 9999.
+pub type Minute = Int where first_minute <= it <= last_minute
+
+const first_minute = -719_528 * 1440
+const last_minute = 2_932_897 * 1440
+
+// The minutes from `start` up to `end`, which isn't one of them.
+pub data Period { start: Minute, end: Minute } where start <= end
+
+pub const all_time = Period { start: first_minute, end: last_minute }
+
+pub fn Period.minutes(self) -> Int { @end - @start }
+
+pub fn Period.has(self, minute: Int) -> Bool { @start <= minute < @end }
+
+// Returns none if the two have no minute in common.
+pub fn Period.overlap(self, other: Period) -> Period? {
+  start = max(@start, other.start)
+  end = min(@end, other.end)
+  if start < end { Period { start, end } } else { none }
+}
+
+// A set of minutes, such as all those in which a crew was at one loom.
+pub type Timeline { pub readonly periods: List<Period> }
+  claim is_apart(@periods)
+
+spec fn is_apart(periods: [Period]) -> Bool {
+  every i in 0..periods.size {
+    every j in i + 1..periods.size { periods[i].end < periods[j].start }
+  }
+}
+
+pub spec fn covers(periods: [Period], minute: Int) -> Bool {
+  any period in periods { period.start <= minute < period.end }
+}
+
+pub spec fn Timeline.has(self, minute: Int) -> Bool { covers(@periods, minute) }
+
+// The periods may overlap, and come in any order.
+pub fn Timeline.new(periods: [Period]) -> Timeline {
+  claim every minute: Int { result.has(minute) == covers(periods, minute) }
+
+  sorted = periods.sorted_by(period => period.start)
+  var merged = List<Period>()
+  for at, period in sorted {
+    invariant is_apart(merged)
+    invariant every done in merged {
+      every i in at..sorted.size { done.start <= sorted[i].start }
+    }
+
+    invariant every minute: Int { covers(merged, minute) == covers(sorted[..at], minute) }
+
+    if period.minutes() == 0 { continue }
+    if merged.last() is some(last) and period.start <= last.end {
+      merged[merged.size - 1] = Period { start: last.start, end: max(last.end, period.end) }
+    } else {
+      merged.push(period)
+    }
+  }
+
+  Timeline { periods: merged }
+}
+
+// Says whether the window's first minute is in the timeline, and until when that stays so.
+pub fn Timeline.state_from(self, window: Period) -> (Bool, Minute) {
+  require window.start < window.end
+  claim window.start < result.1 <= window.end
+  claim every minute in window.start..result.1 { @has(minute) == result.0 }
+
+  at = @periods.partition_point(period => period.end <= window.start)
+  next = @periods.get(at) else return (false, window.end)
+  if next.has(window.start) {
+    (true, min(next.end, window.end))
+  } else {
+    (false, min(next.start, window.end))
+  }
+}
+
+// The parts of the window that are in the timeline, in order.
+pub fn Timeline.inside(self, window: Period) -> List<Period> {
+  later = @periods[@periods.partition_point(period => period.end <= window.start)..]
+  later[..later.partition_point(period => period.start < window.end)].filter_map(
+    period => period.overlap(window)
+  )
+}
+
+// The parts of the window that aren't in the timeline, in order.
+pub fn Timeline.outside(self, window: Period) -> List<Period> {
+  var parts = List<Period>(), start = window.start
+  for period in @inside(window) {
+    if start < period.start { parts.push(Period { start, end: period.start }) }
+    start = period.end
+  }
+
+  if start < window.end { parts.push(Period { start, end: window.end }) }
+  parts
+}
+
+pub fn total_minutes(periods: [Period]) -> Int { periods.sum(period => period.minutes()) }

@@ -1,0 +1,21 @@
+import ./helpers { Early, between, is_in, period, timeline }
+
+test "periods that overlap or touch are merged, and empty ones are dropped" {
+  expect timeline([(20, 30), (0, 5), (5, 8), (22, 25), (12, 12)]).periods
+    == [period(0, 8), period(20, 30)]
+}
+
+test "each minute of a window is inside or outside, once" (
+  pairs: List<(Early, Early)>,
+  ends: (Early, Early),
+) {
+  given = pairs.map(between)
+  window = between(ends)
+  inside = Timeline(given).inside(window)
+  outside = Timeline(given).outside(window)
+  expect total_minutes(inside) + total_minutes(outside) == window.minutes()
+  for minute in window.start..window.end {
+    expect is_in(inside, minute) == is_in(given, minute)
+    expect is_in(outside, minute) != is_in(given, minute)
+  }
+}
