@@ -1,0 +1,61 @@
+import ./helpers { period, timeline }
+
+const speed = 100
+const day = period(0, 1440)
+const always_open = timeline([])
+
+fn counter(readings: [(Minute, Size)]) -> Counter {
+  Counter(readings.map(((at, count)) => Reading { at, count }))
+}
+
+fn stretch(start: Minute, end: Minute, pace: Percent) -> Stretch {
+  Stretch { period: period(start, end), pace }
+}
+
+test "a loom mostly runs from half its speed, and gets no credit above its speed" {
+  loom = counter([(0, 0), (10, 499), (20, 999), (30, 2199)])
+  expect loom.stretches(day, speed, always_open) == [stretch(10, 20, 50), stretch(20, 30, 100)]
+  expect loom.stretches(period(15, 20), speed, always_open) == [stretch(15, 20, 50)]
+}
+
+test "a counter that falls was reset to zero" {
+  expect counter([(0, 70_000), (10, 900)]).stretches(day, speed, always_open)
+    == [stretch(0, 10, 90)]
+}
+
+test "no pick is lost between readings in one minute" {
+  expect counter([(0, 0), (0, 50), (1, 100)]).stretches(day, speed, always_open)
+    == [stretch(0, 1, 100)]
+}
+
+test "a jump is no cloth" {
+  loom = counter([(0, 0), (10, 2000), (20, 4010)])
+  expect loom.stretches(day, speed, always_open) == [stretch(0, 10, 100)]
+  expect loom.has_jump(day, speed)
+  expect not loom.has_jump(period(0, 10), speed)
+}
+
+test "a few picks are a few minutes of running, next to the busier neighbor" {
+  loom = counter([(0, 0), (30, 0), (60, 450), (90, 750), (120, 750)])
+  expect loom.running(day, speed, always_open).periods == [period(55, 63)]
+}
+
+test "readings may be far apart while the loom stands" {
+  expect not counter([(0, 5), (600, 5)]).has_gap(day, speed, always_open, 30)
+  expect not counter([(0, 5), (30, 6)]).has_gap(day, speed, always_open, 30)
+  expect counter([(0, 5), (31, 6)]).has_gap(day, speed, always_open, 30)
+}
+
+test "picks between readings on either side of a closure were woven while open" {
+  loom = counter([(0, 0), (1000, 1000)])
+  closures = timeline([(5, 995)])
+  expect loom.stretches(day, speed, closures) == [stretch(0, 5, 100), stretch(995, 1000, 100)]
+  expect loom.running(day, speed, closures).periods == [period(0, 5), period(995, 1000)]
+  expect not loom.has_gap(day, speed, closures, 30)
+}
+
+test "a loom can run in overtime" {
+  loom = counter([(0, 0), (10, 1000), (20, 2000)])
+  expect loom.stretches(day, speed, timeline([(2, 500)]))
+    == [stretch(0, 10, 100), stretch(10, 20, 100)]
+}
