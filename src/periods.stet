@@ -98,4 +98,21 @@ pub fn Timeline.outside(self, window: Period) -> List<Period> {
   parts
 }
 
+pub fn Timeline.minutes_outside(self, window: Period) -> Int {
+  claim result == range_list(window.start, window.end).count(minute => not @has(minute))
+
+  var total = 0, now = window.start
+  while now < window.end {
+    invariant window.start <= now <= window.end
+    invariant total == range_list(window.start, now).count(minute => not @has(minute))
+
+    (is_inside, next) = @state_from(Period { start: now, end: window.end })
+    proof range_list_join(window.start, now, next)
+    if not is_inside { total += next - now }
+    now = next
+  }
+
+  total
+}
+
 pub fn total_minutes(periods: [Period]) -> Int { periods.sum(period => period.minutes()) }

@@ -1,0 +1,82 @@
+// Tells steady running from trials.
+import ./counters { Stretch }
+import ./periods { Minute, Period, Timeline }
+
+// Weaving with nothing but brief stops in it, such as for a broken thread.
+pub data Run { stretches: List<Stretch> } where stretches.size > 0
+
+pub fn Run.start(self) -> Minute { @stretches[0].period.start }
+
+pub fn Run.end(self) -> Minute { @stretches[@stretches.size - 1].period.end }
+
+// The run's length without its stops.
+pub spec fn Run.running_minutes(self) -> Int {
+  @stretches.sum(stretch => stretch.period.end - stretch.period.start)
+}
+
+pub spec fn Run.is_unbroken(self, crew: Timeline, closures: Timeline, max_stop: Int) -> Bool {
+  every i in 1..@stretches.size {
+    is_brief(@stretches[i - 1].period.end, @stretches[i].period.start, crew, closures, max_stop)
+  }
+}
+
+// A stop that the setup crew attends is an adjustment, so it ends a run however short it is.
+spec fn is_brief(start: Int, end: Int, crew: Timeline, closures: Timeline, max_stop: Int) -> Bool {
+  stop = range_list(start, end)
+  stop.count(minute => not crew.has(minute)) == end - start
+    and stop.count(minute => not closures.has(minute)) <= max_stop
+}
+
+// The stretches are in order, and don't overlap.
+pub fn split(stretches: [Stretch], crew: Timeline, closures: Timeline, max_stop: Int) -> List<Run> {
+  claim every run in result { run.is_unbroken(crew, closures, max_stop) }
+  claim every run in result {
+    every stretch in run.stretches { stretches.has(stretch) }
+  }
+
+  var runs = List<Run>()
+  for stretch in stretches {
+    if runs.last() is some(run) {
+      stop = Period { start: run.end(), end: stretch.period.start }
+      if is_brief_stop(stop, crew, closures, max_stop) {
+        runs[runs.size - 1].stretches.push(stretch)
+        continue
+      }
+    }
+
+    runs.push(Run { stretches: [stretch] })
+  }
+
+  runs
+}
+
+fn is_brief_stop(stop: Period, crew: Timeline, closures: Timeline, max_stop: Int) -> Bool {
+  claim result == is_brief(stop.start, stop.end, crew, closures, max_stop)
+
+  crew.minutes_outside(stop) == stop.minutes() and closures.minutes_outside(stop) <= max_stop
+}
+
+// The run as far as it took to weave what the loom would weave at full speed in `steady` minutes.
+// Returns none if the run ended before that, and so was only a trial.
+pub fn Run.until_steady(self, steady: Int) -> Run? {
+  require steady >= 1
+  claim (result is none) == (@stretches.sum(stretch => cloth(stretch)) < steady * 100)
+  claim if result is some(part) {
+    part.running_minutes() >= steady
+      and part.stretches.size <= @stretches.size
+      and part.stretches == @stretches[..part.stretches.size]
+  }
+
+  var woven = 0
+  for at, stretch in @stretches {
+    invariant woven == @stretches[..at].sum(each => cloth(each)) and woven < steady * 100
+
+    woven += cloth(stretch)
+    if woven / 100 >= steady { return Run { stretches: @stretches[..at + 1] } }
+  }
+
+  none
+}
+
+// In hundredths of a minute at full speed.
+fn cloth(stretch: Stretch) -> Int { stretch.period.minutes() * stretch.pace }
