@@ -1,0 +1,115 @@
+import ./counters { Counter, Reading }
+import ./helpers { timeline }
+import ./mill { Style }
+
+const usual = Rules { steady: 60, max_stop: 5, max_gap: 30 }
+
+// What happened at one loom, whose counter is read each minute.
+data Story {
+  weaving: List<(Minute, Minute)>,
+  changes: List<(Minute, Text, Text)> = [(110, "A", "B")],
+  approvals: List<(Minute, Text)> = [],
+  rejections: List<(Minute, Text)> = [],
+  visits: List<(Minute, Minute)> = [],
+  closures: List<(Minute, Minute)> = [],
+  unread: List<(Minute, Minute)> = [],
+  jump_at: Minute? = none,
+  length: Int = 1000,
+}
+
+fn style(name: Str) -> Style {
+  Style { name, yarn: name, width: 190, pattern: "plain", speed: 500 }
+}
+
+fn within(pairs: [(Minute, Minute)], minute: Int) -> Bool {
+  pairs.any(((start, end)) => start <= minute < end)
+}
+
+fn Story.mill(self) -> Mill {
+  var readings = List<Reading>(), count = 0
+  for at in 0..=@length {
+    if @jump_at == at { count += 1_000_000 }
+    if not within(@unread, at) { readings.push(Reading { at, count }) }
+    if within(@weaving, at) { count += 500 }
+  }
+
+  var verdicts = Map<Text, Verdicts>()
+  for (at, name) in @approvals { verdicts.get_or_insert(name, Verdicts {}).approvals.push(at) }
+  for (at, name) in @rejections {
+    verdicts.get_or_insert(name, Verdicts {}).rejections.push(at)
+  }
+
+  changes = @changes.map(((at, a, b)) => Change { at, old_style: style(a), new_style: style(b) })
+  loom = Loom { name: "T1", counter: Counter(readings), changes, verdicts, crew: timeline(@visits) }
+  Mill { looms: [loom], closures: timeline(@closures) }
+}
+
+// Each changeover's span, or why it was left out.
+fn Story.spans(self) -> Text {
+  rebuild(@mill(), usual)
+    .map(changeover => match changeover.outcome {
+      :measured(found) => "{found.minutes.span.start}-{found.minutes.span.end}"
+      :left_out(reason) => "{reason.name}"
+    })
+    .join(" ")
+}
+
+const simple = Story { weaving: [(0, 100), (300, 1000)], approvals: [(200, "B")] }
+
+test "a change may be logged early or late" {
+  story = Story { ..simple, visits: [(120, 150)], weaving: [(0, 100), (150, 160), (300, 1000)] }
+  expect Story { ..story, changes: [(each(60, 100, 155, 250, 359), "A", "B")] }.spans() == "100-300"
+}
+
+test "a trial that's a minute short doesn't end the changeover, though it's approved" {
+  expect Story { ..simple, weaving: [(0, 100), (200, 259), (300, 1000)] }.spans() == "100-300"
+  expect Story { ..simple, weaving: [(0, 100), (200, 260), (300, 1000)] }.spans() == "100-200"
+}
+
+test "trials don't add up to a steady run" {
+  trials = Story { ..simple, weaving: [(0, 100), (200, 240), (243, 290)], visits: [(190, 290)] }
+  expect trials.spans() == "not_steady"
+}
+
+test "a long run is a trial until it's approved" {
+  expect Story { ..simple, approvals: [(500, "B")] }.spans() == "100-500"
+}
+
+test "a rejection reopens a changeover only until the run is steady" {
+  story = Story { ..simple, approvals: [(200, "B"), (500, "B")] }
+  expect Story { ..story, rejections: [(359, "B")] }.spans() == "100-500"
+  expect Story { ..story, rejections: [(360, "B")] }.spans() == "100-300"
+}
+
+test "a short last run of the old order is good cloth, unless it's rejected" {
+  story = Story { ..simple, weaving: [(0, 70), (90, 100), (300, 1000)] }
+  expect story.spans() == "100-300"
+  expect Story { ..story, rejections: [(95, "A")] }.spans() == "95-300"
+}
+
+test "one changeover follows another" {
+  story = Story {
+    weaving: [(0, 100), (300, 500), (700, 1000)],
+    changes: [(110, "A", "B"), (320, "B", "B"), (510, "B", "A")],
+    approvals: [(10, "A"), (200, "B"), (750, "A")],
+  }
+
+  expect story.spans() == "100-300 same_style 500-750"
+  expect Story { ..story, approvals: [(750, "A")] }.spans()
+    == "not_approved same_style no_old_cloth"
+  expect Story { ..story, unread: [(0, 90)] }.spans() == "no_old_cloth same_style 500-750"
+}
+
+test "what the logs can't show is left out" {
+  expect Story { ..simple, unread: [(0, 1001)] }.spans() == "no_readings"
+  expect Story { ..simple, approvals: [(200, "C")] }.spans() == "not_approved"
+  expect Story { ..simple, length: 359 }.spans() == "not_steady"
+  expect Story { ..simple, weaving: [(0, 1000)] }.spans() == "no_stop"
+  expect Story { ..simple, changes: [(500, "A", "B")] }.spans() == "no_stop"
+  expect Story { ..simple, unread: [each((65, 100), (280, 320), (310, 400))] }.spans()
+    == "counter_gap"
+  expect Story { ..simple, jump_at: 250 }.spans() == "counter_jump"
+
+  ignored = Story { ..simple, weaving: [(0, 180), (300, 1000)], rejections: [(70, "A")] }
+  expect Story { ..ignored, changes: [(190, "A", "B")] }.spans() == "ran_rejected"
+}

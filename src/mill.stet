@@ -1,0 +1,26 @@
+// What the logs say about the mill.
+import ./counters { Counter, Speed }
+import ./periods { Minute, Timeline }
+import ./quality { Verdicts }
+
+pub type Width = Decimal(2) where it > 0
+
+// Yarns and patterns are only compared, so each has one spelling here.
+pub data Style { name: Text, yarn: Text, width: Width, pattern: Text, speed: Speed }
+
+// `at` is when the change was logged, which is only roughly when it was made.
+pub data Change { at: Minute, old_style: Style, new_style: Style }
+
+pub data Loom {
+  name: Text,
+  counter: Counter,
+  changes: List<Change>,          // in order of time
+  verdicts: Map<Text, Verdicts>,  // by the style's name
+  crew: Timeline,
+}
+
+pub data Mill { looms: List<Loom>, closures: Timeline }
+
+pub fn Loom.verdicts_on(self, style: Style) -> Verdicts {
+  @verdicts.get(style.name) else Verdicts {}
+}
