@@ -3,7 +3,8 @@ import ./counters { Counter, Speed }
 import ./periods { Minute, Timeline }
 import ./quality { Verdicts }
 
-pub type Width = Decimal(2) where it > 0
+pub type Centimeters = Decimal(2)
+pub type Width = Centimeters where it > 0
 
 // Yarns and patterns are only compared, so each has one spelling here.
 pub data Style { name: Text, yarn: Text, width: Width, pattern: Text, speed: Speed }

@@ -1,0 +1,39 @@
+import system { FakeDisk }
+
+with Fs, Disk, FileInfo, FileControl = FakeDisk.new()
+
+// Each row's line, loom and note, or else the complaint.
+fn read_back(contents: [u8]) -> Text {
+  io.save("a.csv", contents)
+  var rows = List<Text>()
+  each_row(
+    ".",
+    "a.csv",
+    ["loom", "note"],
+    row => rows.push("{row.line}:{row.text(0)}:{row.text(1)}"),
+  ) catch InvalidLog(e) {
+    return "{e.line else 0}: {e.message}"
+  }
+
+  rows.join(" ")
+}
+
+test "columns are found by name, in what a Turkish spreadsheet saves" {
+  expect read_back("\u{feff}Note;Usta; LOOM\r\n1,5;Ayşe; T1\r\n;;\r\n\r\nb;Ali;T2")
+    == "2:T1:1,5 5:T2:b"
+}
+
+test "a quoted cell may span lines" {
+  expect read_back("loom,note,more\nT1,a,\"x\ny\"\nT2,\"b,c\",\n") == "2:T1:a 4:T2:b,c"
+}
+
+test "a damaged file is refused, with its line" {
+  expect read_back("") == "0: the file is empty"
+  expect read_back("loom,time\n") == "1: no column is called note"
+  expect read_back("loom,note,Note\n") == "1: two columns are called note"
+  expect read_back("loom,note\nT1, \n") == "2: note is blank"
+  expect read_back(concat(["loom,note\nT1,", [0xfe]]))
+    == "2: this isn't UTF-8, so save the file as CSV UTF-8"
+  expect read_back("loom,note\nT1\n").starts_with("2: ")
+  expect read_back("loom,note\nT1,\"a\n").starts_with("2: ")
+}
