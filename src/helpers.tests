@@ -14,3 +14,36 @@ pub fn timeline(pairs: [(Minute, Minute)]) -> Timeline {
 pub fn is_in(periods: [Period], minute: Int) -> Bool {
   periods.any(each => each.start <= minute and minute < each.end)
 }
+
+// The loom stops at 07:00. The crew works from 07:30 to 09:30, with a trial of 10 minutes that's
+// rejected. The mill closes for an hour, and the loom starts at 12:00 and is approved at 12:15.
+pub const one_changeover: List<(Text, Text)> = [
+  (
+    "styles.csv",
+    "style,yarn,width,pattern,speed\nPoplin,pamuk,190,bezayağı,600\nDimi,pamuk,190,dimi,500",
+  ),
+  ("changes.csv", "loom,time,from,to\nT1,2026-03-02 07:10,Poplin,Dimi"),
+  ("visits.csv", "loom,start,end\nT1,2026-03-02 07:30,2026-03-02 09:30"),
+  ("closed.csv", "start,end\n2026-03-02 10:00,2026-03-02 11:00"),
+  ("approvals.csv", approvals),
+  ("counters.csv", counters),
+]
+
+const approvals = """
+  loom,time,style,result
+  T1,2026-03-02 09:25,Dimi,rejected
+  T1,2026-03-02 12:15,Dimi,approved
+  """
+
+const counters = """
+  loom,time,picks
+  T1,2026-03-02 06:00,0
+  T1,2026-03-02 06:30,18000
+  T1,2026-03-02 07:00,36000
+  T1,2026-03-02 09:00,0
+  T1,2026-03-02 09:30,5000
+  T1,2026-03-02 12:00,5000
+  T1,2026-03-02 12:30,20000
+  T1,2026-03-02 13:00,35000
+  T1,2026-03-02 13:30,50000
+  """
