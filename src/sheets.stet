@@ -6,6 +6,10 @@ import ./cells
 
 pub data InvalidLog { file: Text, line: Int?, message: Text }
 
+pub fn InvalidLog.describe(self) -> Text {
+  if @line is some(line) { "{@file}, line {line}: {@message}" } else { "{@file}: {@message}" }
+}
+
 // The cells that were asked for are numbered in the order in which they were asked for.
 pub type Row { file: Str, pub readonly line: Int, columns: [Str], positions: [Int], cells: [Text] }
 

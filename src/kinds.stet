@@ -1,0 +1,41 @@
+// The kinds of fabric change.
+import ./mill { Change }
+
+// `base` is what every changeover takes, whatever else changes.
+pub type Part = base | yarn | width | pattern
+
+// A set of parts. A changeover's kind is the base and whatever changed.
+pub data Parts {
+  base: Bool = false,
+  yarn: Bool = false,
+  width: Bool = false,
+  pattern: Bool = false,
+}
+
+pub fn kind_of(change: Change) -> Parts {
+  Parts {
+    base: true,
+    yarn: change.old_style.yarn != change.new_style.yarn,
+    width: change.old_style.width != change.new_style.width,
+    pattern: change.old_style.pattern != change.new_style.pattern,
+  }
+}
+
+pub fn Parts.has(self, part: Part) -> Bool {
+  match part {
+    :base => @base
+    :yarn => @yarn
+    :width => @width
+    :pattern => @pattern
+  }
+}
+
+pub fn Parts.list(self) -> List<Part> { Part.all.filter(part => @has(part)) }
+
+pub fn Parts.names(self) -> Text { @list().map(part => part.name).join(" + ") }
+
+// Every kind has the base, so its name leaves that out.
+pub fn Parts.kind_name(self) -> Text {
+  names = Parts { ..self, base: false }.names()
+  if names.is_empty() { "style only" } else { names }
+}
