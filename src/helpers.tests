@@ -1,3 +1,4 @@
+import ./kinds { Parts }
 import ./periods { Minute, Period, Timeline }
 
 // Few enough minutes that generated periods often overlap and touch.
@@ -13,6 +14,16 @@ pub fn timeline(pairs: [(Minute, Minute)]) -> Timeline {
 
 pub fn is_in(periods: [Period], minute: Int) -> Bool {
   periods.any(each => each.start <= minute and minute < each.end)
+}
+
+// The base, and the parts with these initials.
+pub fn kind(initials: Str) -> Parts {
+  Parts {
+    base: true,
+    yarn: initials.has('y'),
+    width: initials.has('w'),
+    pattern: initials.has('p'),
+  }
 }
 
 // The loom stops at 07:00. The crew works from 07:30 to 09:30, with a trial of 10 minutes that's

@@ -21,6 +21,21 @@ pub fn kind_of(change: Change) -> Parts {
   }
 }
 
+// Every set that isn't empty, with the smaller ones first.
+pub fn all_sets() -> List<Parts> {
+  var sets = List<Parts>()
+  for bits in 1..16 {
+    sets.push(Parts {
+      base: (bits & 1) != 0,
+      yarn: (bits & 2) != 0,
+      width: (bits & 4) != 0,
+      pattern: (bits & 8) != 0,
+    })
+  }
+
+  sets.sorted_by(parts => parts.list().size)
+}
+
 pub fn Parts.has(self, part: Part) -> Bool {
   match part {
     :base => @base
@@ -31,6 +46,8 @@ pub fn Parts.has(self, part: Part) -> Bool {
 }
 
 pub fn Parts.list(self) -> List<Part> { Part.all.filter(part => @has(part)) }
+
+pub fn Parts.includes(self, other: Parts) -> Bool { other.list().all(part => @has(part)) }
 
 pub fn Parts.names(self) -> Text { @list().map(part => part.name).join(" + ") }
 
