@@ -1,3 +1,4 @@
+import ./fit { Minutes, Sample }
 import ./kinds { Parts }
 import ./periods { Minute, Period, Timeline }
 
@@ -24,6 +25,10 @@ pub fn kind(initials: Str) -> Parts {
     width: initials.has('w'),
     pattern: initials.has('p'),
   }
+}
+
+pub fn sample(initials: Str, work: Int) -> Sample {
+  Sample { kind: kind(initials), minutes: Minutes { work, waiting: 0, trial: 0 } }
 }
 
 // The loom stops at 07:00. The crew works from 07:30 to 09:30, with a trial of 10 minutes that's
