@@ -58,13 +58,6 @@ pub fn Breakdown.new(
   Breakdown { span, work, waiting, trial, closed }
 }
 
-// The minutes that a planner has to allow for.
-pub fn Breakdown.open_minutes(self) -> Int {
-  claim result == @span.end - @span.start - @closed
-
-  @work + @waiting + @trial
-}
-
 spec fn trial_minutes(start: Int, end: Int, running: Timeline) -> Int {
   range_list(start, end).count(minute => running.has(minute))
 }

@@ -10,7 +10,6 @@ test "two setters at one loom don't double the work" {
 test "a watched trial is trial, and overtime is work" {
   found = Breakdown(period(0, 100), timeline([(10, 20)]), timeline([(0, 60)]), timeline([(50, 90)]))
   expect found.parts() == (50, 10, 10, 30)
-  expect found.open_minutes() == 70
 }
 
 test "matches a count made minute by minute" (

@@ -1,4 +1,4 @@
-// Rebuilds loom changeovers from a folder of logs.
+// Rebuilds loom changeovers from a folder of logs, and learns what each kind costs.
 import cli
 import io
 import system
@@ -17,6 +17,7 @@ data Options {
 }
 
 type Command =
+  | plan(folder: cli.File)  // estimate what each kind of change costs, and how long to allow
   | list(folder: cli.File)  // show each changeover, and where its minutes went
 
 Options is cli.Cli {
@@ -29,6 +30,7 @@ Options is cli.Cli {
 fn run(options: Options) -> Text {
   rules = Rules { steady: options.steady, max_stop: options.max_stop, max_gap: options.max_gap }
   match options.command {
+    :plan(folder) => report.planning(changeovers.rebuild(logs.load(folder.path()), rules))
     :list(folder) => report.list(changeovers.rebuild(logs.load(folder.path()), rules))
   }
 }

@@ -23,6 +23,50 @@ test "list shows where a changeover's minutes went" with scenarios {
   })
 }
 
+test "plan leaves out closed minutes, and invents nothing from one changeover" with scenarios {
+  expected = """
+    Measured 1 of 1 style change.
+    315 minutes in all: 110 work, 120 waiting, 25 trial and 60 closed.
+
+    Minutes that each change adds
+    Change          Seen  Work  Waiting  Trial  Total  ±
+    base + pattern     1   110      120     25    255  -
+    Every changeover takes the base. ± is the total's standard error.
+    base + pattern: these logs can't separate them, so they share one cost.
+    yarn: no change of it was measured, so its cost is unknown.
+    width: no change of it was measured, so its cost is unknown.
+
+    Minutes to allow while the mill is open
+    Change                  Basis     Seen  Work  Waiting  Trial  Allow  Median  8 in 10
+    style only              unknown      0     -        -      -      -       -        -
+    yarn                    unknown      0     -        -      -      -       -        -
+    width                   unknown      0     -        -      -      -       -        -
+    pattern                 added up     1   110      120     25    255     255      255
+    yarn + width            unknown      0     -        -      -      -       -        -
+    yarn + pattern          unknown      0     -        -      -      -       -        -
+    width + pattern         unknown      0     -        -      -      -       -        -
+    yarn + width + pattern  unknown      0     -        -      -      -       -        -
+    A kind seen 5 times gets its own average. Rarer ones are added up where possible.
+    Half of those seen were done within the median, and 8 in 10 within the last column.
+
+    """
+  with_logs(() => {
+    expect run_command("plan logs") == CommandResult { stdout: expected }
+  })
+}
+
+test "plan says what the logs lack" with scenarios {
+  with_logs(() => {
+    write_file("logs/visits.csv", "loom,start,end")
+    expect run_command("plan logs").stdout.contains("1 had no work at all.")
+    write_file("logs/approvals.csv", "loom,time,style,result")
+    expect run_command("plan logs").stdout
+      == "Measured 0 of 1 style change.\nLeft out 1: the new style was never approved.\n"
+    write_file("logs/changes.csv", "loom,time,from,to")
+    expect run_command("plan logs") == CommandResult { stdout: "Measured 0 of 0 style changes.\n" }
+  })
+}
+
 test "the options change the rules" with scenarios {
   with_logs(() => {
     expect run_command("list logs --steady 61").stdout.contains("the old style has no steady")

@@ -1,8 +1,10 @@
 // The text that the command prints.
 import unicode
 import ./cells { format_minute }
-import ./changeovers { Changeover }
-import ./kinds { kind_of }
+import ./changeovers { Changeover, Reason }
+import ./fit { Minutes, Sample }
+import ./kinds { Part, kind_of }
+import ./plan { Cost, Plan, Row, enough_samples, samples_of }
 
 // Each changeover, in order of time.
 pub fn list(changeovers: [Changeover]) -> Text {
@@ -31,6 +33,95 @@ pub fn list(changeovers: [Changeover]) -> Text {
   text += table_of(headings, ["Work", "Waiting", "Trial", "Closed", "Span"], measured)
   text += "\nLeft out: {left_out.size}\n"
   text + table_of(["Loom", "From", "To", "Logged", "Why"], [], left_out)
+}
+
+pub fn planning(changeovers: [Changeover]) -> Text {
+  samples = samples_of(changeovers)
+  if samples.is_empty() { return summary(changeovers) }
+  found = Plan(samples)
+  "{summary(changeovers)}\n{costs_section(found.costs, samples)}\n{allowances_section(found.rows)}"
+}
+
+fn summary(changeovers: [Changeover]) -> Text {
+  measured = changeovers.filter_map(each => if each.outcome is :measured(found) {
+    found.minutes
+  } else {
+    none
+  })
+
+  var text =
+    "Measured {measured.size} of {changeovers.size.with_noun("style change", "style changes")}.\n"
+  for reason in Reason.all {
+    count = changeovers.count(each => each.outcome == :left_out(reason))
+    if count > 0 { text += "Left out {count}: {reason.message}.\n" }
+  }
+
+  if measured.is_empty() { return text }
+
+  text += "{measured.sum(each => each.span.minutes())} minutes in all: "
+  text += "{measured.sum(each => each.work)} work, {measured.sum(each => each.waiting)} waiting, "
+  text += "{measured.sum(each => each.trial)} trial and {measured.sum(each => each.closed)} closed.\n"
+  without_work = measured.count(each => each.work == 0)
+  if without_work > 0 {
+    text += "{without_work} had no work at all. Are crew visits missing?\n"
+  }
+
+  text
+}
+
+fn costs_section(costs: [Cost], samples: [Sample]) -> Text {
+  var rows = List<List<Text>>(), notes = ""
+  for cost in costs {
+    names = cost.parts.names()
+    var row: List<Text> = [names, "{cost.seen}"]
+    row += minute_cells(cost.estimate.minutes)
+    row.push(cost.estimate.error.map(error => error.to_fixed(0)) else "-")
+    rows.push(row)
+
+    if cost.parts.list().size > 1 {
+      notes += "{names}: these logs can't separate them, so they share one cost.\n"
+    }
+
+    if not cost.companions.list().is_empty() {
+      notes += "{names}: only seen on top of {cost.companions.names()}, so it may cost more alone.\n"
+    }
+  }
+
+  for part in Part.all {
+    if not samples.any(sample => sample.kind.has(part)) {
+      notes += "{part.name}: no change of it was measured, so its cost is unknown.\n"
+    }
+  }
+
+  "Minutes that each change adds\n"
+    + table_of(["Change"], ["Seen", "Work", "Waiting", "Trial", "Total", "±"], rows)
+    + "Every changeover takes the base. ± is the total's standard error.\n"
+    + notes
+}
+
+fn allowances_section(rows: [Row]) -> Text {
+  numbers = ["Seen", "Work", "Waiting", "Trial", "Allow", "Median", "8 in 10"]
+  "Minutes to allow while the mill is open\n"
+    + table_of(["Change", "Basis"], numbers, rows.map(allowance_cells))
+    + "A kind seen {enough_samples} times gets its own average. Rarer ones are added up where possible.\n"
+    + "Half of those seen were done within the median, and 8 in 10 within the last column.\n"
+}
+
+fn allowance_cells(row: Row) -> List<Text> {
+  (basis, minutes) = match row.allowance {
+    :average(found) => ("average", minute_cells(found))
+    :added_up(found) => ("added up", minute_cells(found))
+    :unknown => ("unknown", List<Text>.filled(4, "-"))
+  }
+
+  start: List<Text> = [row.kind.kind_name(), basis, "{row.totals.size}"]
+  start
+    + minutes
+    + [50, 80].map(percent => row.percentile(percent).map(total => "{total}") else "-")
+}
+
+fn minute_cells(minutes: Minutes) -> List<Text> {
+  [minutes.work, minutes.waiting, minutes.trial, minutes.total()].map(number => "{number}")
 }
 
 // The columns of words come first, and then those of numbers. With no rows, there's no table.
