@@ -18,6 +18,10 @@ expect_text() {
   grep -qF -- "$2" "$1" || { echo "expected '$2' in $1, but got: $(cat "$1")"; exit 1; }
 }
 
+expect_exit 0 "$PROGRAM" plan "$(dirname "$0")/../example"
+expect_text out 'Measured 18 of 18 style changes.'
+expect_text out "yarn + width: these logs can't separate them"
+
 expect_exit 2 "$PROGRAM" list missing
 expect_text err 'no such file or folder'
 

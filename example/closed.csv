@@ -1,0 +1,2 @@
+start,end
+2026-03-08 00:00,2026-03-09 00:00
