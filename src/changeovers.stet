@@ -1,6 +1,6 @@
 // Rebuilds each changeover, from the last good cloth to steady good cloth again.
 import ./breakdown { Breakdown }
-import ./counters { Speed }
+import ./counters { Speed, Stretch }
 import ./mill { Change, Loom, Mill }
 import ./periods { Minute, Period, Timeline, all_time }
 import ./quality { Verdicts }
@@ -139,7 +139,9 @@ fn measure(
   good_time = loom.verdicts_on(change.new_style).good_time(window)
   if good_time.periods.is_empty() { fail Reason.not_approved }
 
-  for run in runs_during(loom, good_time, speed, closures, rules) {
+  stretches = stretches_during(loom, good_time, speed, closures)
+    .filter(stretch => not runs.hides_adjustment(stretch, loom.crew, rules.max_stop))
+  for run in runs.split(stretches, loom.crew, closures, rules.max_stop) {
     steady_run = run.until_steady(rules.steady) else continue
     check_counter(
       loom,
@@ -170,14 +172,11 @@ fn runs_during(
   closures: Timeline,
   rules: Rules,
 ) -> List<Run> {
-  claim every run in result {
-    time.has(run.start()) and run.is_unbroken(loom.crew, closures, rules.max_stop)
-  }
+  runs.split(stretches_during(loom, time, speed, closures), loom.crew, closures, rules.max_stop)
+}
 
-  var stretches = List<counters.Stretch>()
-  for period in time.periods {
-    stretches.append(loom.counter.stretches(period, speed, closures))
-  }
+fn stretches_during(loom: Loom, time: Timeline, speed: Speed, closures: Timeline) -> List<Stretch> {
+  claim every stretch in result { time.has(stretch.period.start) }
 
-  runs.split(stretches, loom.crew, closures, rules.max_stop)
+  time.periods.flat_map(period => loom.counter.stretches(period, speed, closures))
 }

@@ -4,7 +4,7 @@ import ./mill { Style }
 
 const usual = Rules { steady: 60, max_stop: 5, max_gap: 30 }
 
-// What happened at one loom, whose counter is read each minute.
+// What happened at one loom.
 data Story {
   weaving: List<(Minute, Minute)>,
   changes: List<(Minute, Text, Text)> = [(110, "A", "B")],
@@ -13,6 +13,7 @@ data Story {
   visits: List<(Minute, Minute)> = [],
   closures: List<(Minute, Minute)> = [],
   unread: List<(Minute, Minute)> = [],
+  read_every: Int = 1,
   jump_at: Minute? = none,
   length: Int = 1000,
 }
@@ -29,7 +30,7 @@ fn Story.mill(self) -> Mill {
   var readings = List<Reading>(), count = 0
   for at in 0..=@length {
     if @jump_at == at { count += 1_000_000 }
-    if not within(@unread, at) { readings.push(Reading { at, count }) }
+    if at % @read_every == 0 and not within(@unread, at) { readings.push(Reading { at, count }) }
     if within(@weaving, at) { count += 500 }
   }
 
@@ -112,4 +113,38 @@ test "what the logs can't show is left out" {
 
   ignored = Story { ..simple, weaving: [(0, 180), (300, 1000)], rejections: [(70, "A")] }
   expect Story { ..ignored, changes: [(190, "A", "B")] }.spans() == "ran_rejected"
+}
+
+test "an adjustment between two readings still ends a trial" {
+  // Each half hour from minute 210 on has at least 15 minutes of weaving.
+  story = Story {
+    ..simple,
+    weaving: [(0, 90), (210, 225), (240, 260), (270, 1000)],
+    visits: [(100, 270)],
+    read_every: 30,
+  }
+
+  expect story.spans() == "90-270"
+}
+
+type Step = Int where 1 <= it <= 30
+type Short = Int where 1 <= it <= 59
+
+test "wherever the readings fall, a short trial ends nothing, and each end is within half a step" (
+  read_every: Step,
+  offset: Step,
+  trials: [Short; 3],
+) {
+  start = 100 + offset
+  var weaving: List<(Minute, Minute)> = [(0, start)], end = 200 + offset
+  for trial in trials {
+    weaving.push((end, end + trial))
+    end += trial + read_every + 6  // A stop of this length always shows in the readings.
+  }
+
+  weaving.push((end, 1000))
+  :measured(found) = rebuild(Story { ..simple, weaving, read_every }.mill(), usual)[0].outcome
+    else panic("it was left out")
+  expect 2 * (found.minutes.span.start - start).abs() <= read_every
+  expect 2 * (found.minutes.span.end - end).abs() <= read_every
 }

@@ -56,6 +56,13 @@ fn is_brief_stop(stop: Period, crew: Timeline, closures: Timeline, max_stop: Int
   crew.minutes_outside(stop) == stop.minutes() and closures.minutes_outside(stop) <= max_stop
 }
 
+// Readings that are far apart can hide a stop inside a stretch. If the crew was there, and the loom
+// lost more time than a brief stop takes, it was presumably still being adjusted.
+pub fn hides_adjustment(stretch: Stretch, crew: Timeline, max_stop: Size) -> Bool {
+  lost = stretch.period.minutes() * 100 - cloth(stretch)
+  lost > max_stop * 100 and not crew.inside(stretch.period).is_empty()
+}
+
 // The run as far as it took to weave what the loom would weave at full speed in `steady` minutes.
 // Returns none if the run ended before that, and so was only a trial.
 pub fn Run.until_steady(self, steady: Int) -> Run? {
