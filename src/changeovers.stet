@@ -31,6 +31,10 @@ pub type Outcome = measured(Measured) | left_out(Reason)
 
 pub data Changeover { loom: Text, change: Change, outcome: Outcome }
 
+pub fn Changeover.minutes(self) -> Breakdown? {
+  if @outcome is :measured(found) { found.minutes } else { none }
+}
+
 pub fn rebuild(mill: Mill, rules: Rules) -> List<Changeover> {
   claim result.size == mill.looms.sum(loom => loom.changes.size)
 

@@ -25,8 +25,7 @@ pub data Plan { costs: List<Cost>, rows: List<Row> }
 
 pub fn samples_of(changeovers: [Changeover]) -> List<Sample> {
   changeovers.filter_map(changeover => {
-    :measured(found) = changeover.outcome else return none
-    Sample { kind: kind_of(changeover.change), minutes: open_minutes(found.minutes) }
+    Sample { kind: kind_of(changeover.change), minutes: open_minutes(try changeover.minutes()) }
   })
 }
 

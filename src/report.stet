@@ -43,27 +43,26 @@ pub fn planning(changeovers: [Changeover]) -> Text {
 }
 
 fn summary(changeovers: [Changeover]) -> Text {
-  measured = changeovers.filter_map(each => if each.outcome is :measured(found) {
-    found.minutes
-  } else {
-    none
-  })
-
-  var text =
-    "Measured {measured.size} of {changeovers.size.with_noun("style change", "style changes")}.\n"
+  measured = changeovers.filter_map(each => each.minutes())
+  changes = changeovers.size.with_noun("style change", "style changes")
+  var text = "Measured {measured.size.with_commas()} of {changes}.\n"
   for reason in Reason.all {
     count = changeovers.count(each => each.outcome == :left_out(reason))
-    if count > 0 { text += "Left out {count}: {reason.message}.\n" }
+    if count > 0 {
+      text += "Left out {count.with_commas()}: {reason.message}.\n"
+    }
   }
 
   if measured.is_empty() { return text }
 
-  text += "{measured.sum(each => each.span.minutes())} minutes in all: "
-  text += "{measured.sum(each => each.work)} work, {measured.sum(each => each.waiting)} waiting, "
-  text += "{measured.sum(each => each.trial)} trial and {measured.sum(each => each.closed)} closed.\n"
+  text += "{measured.sum(each => each.span.minutes()).with_commas()} minutes in all: "
+  text += "{measured.sum(each => each.work).with_commas()} work, "
+  text += "{measured.sum(each => each.waiting).with_commas()} waiting, "
+  text += "{measured.sum(each => each.trial).with_commas()} trial and "
+  text += "{measured.sum(each => each.closed).with_commas()} closed.\n"
   without_work = measured.count(each => each.work == 0)
   if without_work > 0 {
-    text += "{without_work} had no work at all. Are crew visits missing?\n"
+    text += "{without_work.with_commas()} had no work at all. Are crew visits missing?\n"
   }
 
   text
