@@ -7,6 +7,7 @@ SPEC.md is a short brief, so these were decided here. The mill should confirm th
 - **How long is "steady"?** An hour's worth of cloth, with no stop of more than 5 minutes. Both are options.
 - **Is cloth good while it awaits approval?** No. A loom that runs before the approval is on trial, even if that cloth is later sold.
 - **What is a minute in which two things happen?** Trial comes before work, and work before closed. So a trial that the crew watches is trial, and overtime on a closed day is work.
+- **Should very long waits count?** They do, even when a loom stood for want of an order, since the logs don't say why it stood. The planning table shows the median beside the average.
 
 ## Rules that must always hold
 1. A short trial run never ends a changeover.
@@ -15,3 +16,20 @@ SPEC.md is a short brief, so these were decided here. The mill should confirm th
 4. Changes that only ever occurred together are reported together, with no invented separate costs.
 5. Hours when the mill stood closed never make a kind of change look slower.
 6. No style change goes missing: each is measured, or is left out with a reason.
+
+## Other rules
+- Times are the mill's wall clock, with no zones or clock changes. Seconds only put counter readings in order.
+- Names match whatever their case, and I, İ, ı and i count as one letter. `red` is accepted for `ret`.
+- Repeated rows count once. Different readings of a loom at one time, different changes in one minute, and different details for one style are refused.
+- A style that isn't in styles.csv is refused. So is a visit or a verdict for a loom that has neither readings nor changes.
+- A counter that falls was reset to zero. Picks between the last reading and the reset are lost.
+- Between two readings, a loom is in a run if it wove at least half of what the style's speed would give. More than twice that is a fault of the counter, and leaves out the changeover that it falls in.
+- If the crew was there, and the loom lost more than `--max-stop` minutes between two readings, that time is no part of the new style's steady run.
+- Trial minutes are the picks divided by the new style's speed, rounded up for each pair of readings.
+- A rejection stands until the next approval, and outweighs one in the same minute. Once a run is steady, a rejection doesn't reopen its changeover.
+- The old style needs a steady good run before the change's logged time. Later short runs that begin before that time are good cloth too, until the crew attends a stop.
+- A loom's first style is taken as approved. After a change that was left out, its new style needs an approval from the logged time on.
+- A change to the same style is left out. So is one made without stopping the loom, since the counter can't show when it began.
+- Work is the loom's minutes, and not each person's.
+- Costs are fitted by least squares, and a negative one is shown as it is. An allowance is never added up to negative work, waiting or trial: it's then the kind's own average, or unknown.
+- A change that was made in every changeover shares its cost with the base. One that always came on top of another, which also occurred without it, has its own cost and a note.
