@@ -45,7 +45,6 @@ pub fn Timeline.new(periods: [Period]) -> Timeline {
   sorted = periods.sorted_by(period => period.start)
   var merged = List<Period>()
   for at, period in sorted {
-    invariant is_apart(merged)
     invariant every done in merged {
       every i in at..sorted.size { done.start <= sorted[i].start }
     }

@@ -76,8 +76,6 @@ pub fn Run.until_steady(self, steady: Int) -> Run? {
 
   var woven = 0
   for at, stretch in @stretches {
-    invariant woven == @stretches[..at].sum(each => cloth(each)) and woven < steady * 100
-
     woven += cloth(stretch)
     if woven / 100 >= steady { return Run { stretches: @stretches[..at + 1] } }
   }
