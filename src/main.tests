@@ -1,6 +1,8 @@
 // These tests run the real main on a simulated machine.
 import server/scenarios { CommandResult, run_command, start_command, write_file }
-import ./helpers { one_changeover }
+import ./cells { format_minute, minute_of, parse_time }
+import ./helpers { Early, between, is_in, one_changeover, period }
+import ./periods { Period }
 
 fn with_logs(scene: fn()) {
   scenarios.run(main, autostart: false, () => {
@@ -153,11 +155,11 @@ fn with_weekend(visits: [Text], closed: [Text], scene: fn()) {
 
 // The minutes are work, waiting and closed.
 fn expect_weekend_list(visits: [Text], closed: [Text], minutes: [Int; 3]) {
-  cells = minutes.map(count => "{count}".pad_start(4))
+  shown = minutes.map(count => "{count}".pad_start(4))
   expected = """
     Measured: 1
     Loom  From    To     Change                  Last good cloth   Steady again      Work  Waiting  Trial  Closed  Span
-    T1    Poplin  Keten  yarn + width + pattern  2026-03-07 21:30  2026-03-09 03:30  {cells[0]}     {cells[1]}     15    {cells[2]}  1800
+    T1    Poplin  Keten  yarn + width + pattern  2026-03-07 21:30  2026-03-09 03:30  {shown[0]}     {shown[1]}     15    {shown[2]}  1800
 
     Left out: 0
 
@@ -226,5 +228,83 @@ test "plan allows nothing for the time that a visit was paused" with scenarios {
     """
   with_weekend([saturday_to_monday], [sunday], () => {
     expect run_command("plan logs") == CommandResult { stdout: expected }
+  })
+}
+
+// Visits and closed periods, in steps of time. The closed ones are few and short, so that a visit
+// often covers some of them whole, and others in part.
+type Visits = List<(Early, Early)> where 1 <= it.size <= 3
+type Closed = List<(Early, Brief)> where 1 <= it.size <= 6
+type Brief = Int where 0 <= it <= 6
+
+fn as_rows(steps: [Period], from: Str, step_minutes: Int) -> List<Text> {
+  zero = minute_of(parse_time(from) else panic("that isn't a time"))
+  steps.map(each => {
+    [each.start, each.end].map(step => format_minute(zero + step * step_minutes)).join(",")
+  })
+}
+
+// A slow model of the rule, which finds the closure around a step by walking out from it.
+fn is_attended(visit: Period, closed: [Period], step: Int) -> Bool {
+  if not is_in([visit], step) { return false }
+  if not is_in(closed, step) { return true }
+
+  var closing = step, opening = step
+  while is_in(closed, closing - 1) { closing -= 1 }
+  while is_in(closed, opening) { opening += 1 }
+  closing < visit.start or visit.end < opening
+}
+
+test "closed time is work only for a visit that leaves out part of its closure" (
+  drawn_visits: Visits,
+  drawn_closed: Closed,
+) with scenarios {
+  visits = drawn_visits.map(between)
+  closed = drawn_closed.map(((start, length)) => period(start, start + length))
+  var work = 0, shut = 0
+  for step in 0..48 {
+    if visits.any(visit => is_attended(visit, closed, step)) {
+      work += 30
+    } else if is_in(closed, step) {
+      shut += 30
+    }
+  }
+
+  // The loom stands for 1,785 minutes, which take in all of this Sunday.
+  from = "2026-03-08 00:00"
+  minutes = [work, 1785 - work - shut, shut]
+  expect_weekend_list(as_rows(visits, from, 30), as_rows(closed, from, 30), minutes)
+}
+
+// The visit as a crew would log it that signs off at closing, and on again at opening.
+fn signed_off(visit: Period, closed: [Period]) -> List<Period> {
+  var rows = List<Period>(), start = visit.start
+  for step in visit.start..=visit.end {
+    if is_attended(visit, closed, step) { continue }
+    if start < step { rows.push(period(start, step)) }
+    start = step + 1
+  }
+
+  rows
+}
+
+// These fall on the weaving too, where the crew's presence decides when a changeover starts and
+// ends.
+test "a visit left open over a closure gives the same answers as one that's signed off" (
+  drawn_visits: Visits,
+  drawn_closed: Closed,
+) with scenarios {
+  visits = drawn_visits.map(between)
+  closed = drawn_closed.map(((start, length)) => period(start, start + length))
+  from = "2026-03-02 06:00"
+  commands = ["list logs", "plan logs", "list logs --steady 20", "plan logs --steady 20"]
+  with_logs(() => {
+    answers = [visits, visits.flat_map(visit => signed_off(visit, closed))].map(logged => {
+      write_periods(as_rows(logged, from, 10), as_rows(closed, from, 10))
+      commands.map(command => run_command(command))
+    })
+
+    expect answers[0] == answers[1]
+    expect answers[0].all(ran => ran.exit_code == 0)
   })
 }
