@@ -1,6 +1,7 @@
 import ./counters { Counter, Reading }
-import ./helpers { timeline }
+import ./helpers { period, timeline }
 import ./mill { Style }
+import ./visits { crew_time }
 
 const usual = Rules { steady: 60, max_stop: 5, max_gap: 30 }
 
@@ -41,8 +42,10 @@ fn Story.mill(self) -> Mill {
   }
 
   changes = @changes.map(((at, a, b)) => Change { at, old_style: style(a), new_style: style(b) })
-  loom = Loom { name: "T1", counter: Counter(readings), changes, verdicts, crew: timeline(@visits) }
-  Mill { looms: [loom], closures: timeline(@closures) }
+  closures = timeline(@closures)
+  crew = crew_time(@visits.map(((start, end)) => period(start, end)), closures)
+  loom = Loom { name: "T1", counter: Counter(readings), changes, verdicts, crew }
+  Mill { looms: [loom], closures }
 }
 
 // Each changeover's span, or why it was left out.
@@ -86,6 +89,12 @@ test "a short last run of the old order is good cloth, unless it's rejected" {
   story = Story { ..simple, weaving: [(0, 70), (90, 100), (300, 1000)] }
   expect story.spans() == "100-300"
   expect Story { ..story, rejections: [(95, "A")] }.spans() == "95-300"
+}
+
+test "a paused visit doesn't end a run, but overtime does" {
+  story = Story { ..simple, weaving: [(0, 100), (300, 330), (500, 1000)], closures: [(330, 500)] }
+  expect Story { ..story, visits: [(320, 510)] }.spans() == "100-300"
+  expect Story { ..story, visits: [(320, 499)] }.spans() == "100-500"
 }
 
 test "one changeover follows another" {

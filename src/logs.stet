@@ -6,6 +6,7 @@ import ./mill { Change, Loom, Mill, Style }
 import ./periods { Period, Timeline }
 import ./quality { Verdicts }
 import ./sheets { InvalidLog, Row, each_row }
+import ./visits { crew_time }
 
 // One loom's rows, as they came.
 type LoomLog {
@@ -58,7 +59,9 @@ pub fn load(folder: Path) -> Mill {
     loom.visits.push(period_in(row))
   })
 
-  Mill { looms: looms.map((_, log) => log.loom()), closures: load_closures(folder) }
+  for _, edit log in looms { log.put_in_order() }
+  closures = load_closures(folder)
+  Mill { looms: looms.map((_, log) => log.loom(closures)), closures }
 }
 
 fn load_styles(folder: Path) -> Map<Text, Style> {
@@ -105,33 +108,36 @@ fn period_in(row: Row) -> Period {
 
 // Puts the rows in order of time. Two that differ at the same time have no order, so they're
 // refused.
-fn LoomLog.loom(self) -> Loom {
-  readings = @readings.sorted_by(reading => reading.at)
-  for i in 1..readings.size {
-    (earlier, later) = (readings[i - 1], readings[i])
+fn LoomLog.put_in_order(edit self) {
+  @readings.sort_by(reading => reading.at)
+  for i in 1..@readings.size {
+    (earlier, later) = (@readings[i - 1], @readings[i])
     if earlier.at == later.at and earlier.count != later.count {
       fail contradiction("counters.csv", earlier.line, later.line)
     }
   }
 
-  var changes = @changes.sorted_by(logged => logged.change.at)
-  changes.dedup_by(logged => logged.change)
-  for i in 1..changes.size {
-    (earlier, later) = (changes[i - 1], changes[i])
+  @changes.sort_by(logged => logged.change.at)
+  @changes.dedup_by(logged => logged.change)
+  for i in 1..@changes.size {
+    (earlier, later) = (@changes[i - 1], @changes[i])
     if earlier.change.at == later.change.at {
       fail contradiction("changes.csv", earlier.line, later.line)
     }
   }
+}
 
+// The rows have been put in order.
+fn LoomLog.loom(self, closures: Timeline) -> Loom {
   Loom {
     name: @name,
-    counter: Counter(readings.map(logged => Reading {
+    counter: Counter(@readings.map(logged => Reading {
       at: minute_of(logged.at),
       count: logged.count,
     })),
-    changes: changes.map(logged => logged.change),
+    changes: @changes.map(logged => logged.change),
     verdicts: @verdicts,
-    crew: Timeline(@visits),
+    crew: crew_time(@visits, closures),
   }
 }
 

@@ -60,3 +60,9 @@ test "rows that contradict each other are refused" {
   expect complaint("changes.csv", "T1,2026-03-02 07:10,Dimi,Poplin")
     == "line 2 says otherwise for this loom and time"
 }
+
+test "a contradiction is reported before a mistake in closed.csv" {
+  _ = complaint("counters.csv", "T1,2026-03-02 06:00,1")
+  io.save("./closed.csv", "start")
+  expect load(".") fails InvalidLog { file: "counters.csv", .. }
+}

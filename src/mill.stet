@@ -17,7 +17,7 @@ pub data Loom {
   counter: Counter,
   changes: List<Change>,          // in order of time
   verdicts: Map<Text, Verdicts>,  // by the style's name
-  crew: Timeline,
+  crew: Timeline,                 // the visits, without their pauses
 }
 
 pub data Mill { looms: List<Loom>, closures: Timeline }
