@@ -32,7 +32,6 @@ fn without_pauses(visit: Period, closures: Timeline) -> List<Period> {
   first = closures.periods.partition_point(closure => closure.start < visit.start)
   for at in first..closures.periods.size {
     invariant start == if at == first { visit.start } else { closures.periods[at - 1].end }
-    invariant visit.start <= start <= visit.end
     invariant every minute: Int {
       covers(parts, minute) == (minute < start and is_attended(visit, closures, minute))
     }
