@@ -1,13 +1,7 @@
 # Notes
 
 ## Open questions
-SPEC.md is a short brief, so these were decided here. The mill should confirm them.
-
-- **What do the logs look like?** No samples were given. The command reads CSV files, and needs each style's speed to tell a few minutes of trial from full running between two counter readings.
-- **How long is "steady"?** An hour's worth of cloth, with no stop of more than 5 minutes. Both are options.
-- **Is cloth good while it awaits approval?** No. A loom that runs before the approval is on trial, even if that cloth is later sold.
-- **What is a minute in which two things happen?** Trial comes before work, and work before closed. So a trial that the crew watches is trial, and overtime on a closed day is work.
-- **Should very long waits count?** They do, even when a loom stood for want of an order, since the logs don't say why it stood. The planning table shows the median beside the average.
+None.
 
 ## Rules that must always hold
 1. A short trial run never ends a changeover.
@@ -16,8 +10,11 @@ SPEC.md is a short brief, so these were decided here. The mill should confirm th
 4. Changes that only ever occurred together are reported together, with no invented separate costs.
 5. Hours when the mill stood closed never make a kind of change look slower.
 6. No style change goes missing: each is measured, or is left out with a reason.
+7. A visit left open over a whole closure gives the same answers as one that's signed off at closing and signed on again at opening.
 
 ## Other rules
+- A loom that runs before the approval is on trial, even if that cloth is later sold.
+- Very long waits count, even when a loom stood for want of an order, since the logs don't say why it stood.
 - Times are the mill's wall clock, with no zones or clock changes. Seconds only put counter readings in order.
 - Names match whatever their case, and I, İ, ı and i count as one letter. `red` is accepted for `ret`.
 - Repeated rows count once. Different readings of a loom at one time, different changes in one minute, and different details for one style are refused.
