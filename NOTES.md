@@ -23,7 +23,7 @@ None.
 - Between two readings, a loom is in a run if it wove at least half of what the style's speed would give. More than twice that is a fault of the counter, and leaves out the changeover that it falls in.
 - If the crew was there, and the loom lost more than `--max-stop` minutes between two readings, that time is no part of the new style's steady run.
 - Trial minutes are the picks divided by the new style's speed, rounded up for each pair of readings.
-- A rejection stands until the next approval, and outweighs one in the same minute. Once a run is steady, a rejection doesn't reopen its changeover.
+- A rejection stands until the next approval, and outweighs one in the same minute. It ends a run of either style, however soon the cloth is approved again. Once a run is steady, a rejection doesn't reopen its changeover.
 - The old style needs a steady good run before the change's logged time. Later short runs that begin before that time are good cloth too, until the crew attends a stop.
 - A loom's first style is taken as approved. After a change that was left out, its new style needs an approval from the logged time on.
 - A change to the same style is left out. So is one made without stopping the loom, since the counter can't show when it began.

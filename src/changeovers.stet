@@ -1,6 +1,6 @@
 // Rebuilds each changeover, from the last good cloth to steady good cloth again.
 import ./breakdown { Breakdown }
-import ./counters { Speed, Stretch }
+import ./counters { Speed }
 import ./mill { Change, Loom, Mill }
 import ./periods { Minute, Period, Timeline, all_time }
 import ./quality { Verdicts }
@@ -143,10 +143,9 @@ fn measure(
   good_time = loom.verdicts_on(change.new_style).good_time(window)
   if good_time.periods.is_empty() { fail Reason.not_approved }
 
-  stretches = stretches_during(loom, good_time, speed, closures)
-    .filter(stretch => not runs.hides_adjustment(stretch, loom.crew, rules.max_stop))
-  for run in runs.split(stretches, loom.crew, closures, rules.max_stop) {
-    steady_run = run.until_steady(rules.steady) else continue
+  // A rejection ends a run, however soon it's lifted, so each approved period is searched alone.
+  for period in good_time.periods {
+    steady_run = first_steady_run(loom, period, speed, closures, rules) else continue
     check_counter(
       loom,
       change,
@@ -162,6 +161,22 @@ fn measure(
   fail Reason.not_steady
 }
 
+fn first_steady_run(
+  loom: Loom,
+  period: Period,
+  speed: Speed,
+  closures: Timeline,
+  rules: Rules,
+) -> Run? {
+  stretches = loom.counter.stretches(period, speed, closures)
+    .filter(stretch => not runs.hides_adjustment(stretch, loom.crew, rules.max_stop))
+  for run in runs.split(stretches, loom.crew, closures, rules.max_stop) {
+    if run.until_steady(rules.steady) is some(part) { return part }
+  }
+
+  none
+}
+
 // Fails unless the counter can be relied on, from the last good minute until the loom was steady.
 fn check_counter(loom: Loom, change: Change, period: Period, closures: Timeline, rules: Rules) {
   top_speed = max(change.old_style.speed, change.new_style.speed)
@@ -169,6 +184,7 @@ fn check_counter(loom: Loom, change: Change, period: Period, closures: Timeline,
   if loom.counter.has_gap(period, top_speed, closures, rules.max_gap) { fail Reason.counter_gap }
 }
 
+// No run reaches from one of the periods into the next.
 fn runs_during(
   loom: Loom,
   time: Timeline,
@@ -176,11 +192,7 @@ fn runs_during(
   closures: Timeline,
   rules: Rules,
 ) -> List<Run> {
-  runs.split(stretches_during(loom, time, speed, closures), loom.crew, closures, rules.max_stop)
-}
-
-fn stretches_during(loom: Loom, time: Timeline, speed: Speed, closures: Timeline) -> List<Stretch> {
-  claim every stretch in result { time.has(stretch.period.start) }
-
-  time.periods.flat_map(period => loom.counter.stretches(period, speed, closures))
+  time.periods.flat_map(period => {
+    runs.split(loom.counter.stretches(period, speed, closures), loom.crew, closures, rules.max_stop)
+  })
 }

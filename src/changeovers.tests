@@ -85,6 +85,18 @@ test "a rejection reopens a changeover only until the run is steady" {
   expect Story { ..story, rejections: [(360, "B")] }.spans() == "100-300"
 }
 
+test "a rejection ends a run, however soon the cloth is approved again" {
+  story = Story { ..simple, rejections: [(330, "B")] }
+  expect Story { ..story, approvals: [(200, "B"), (331, "B")] }.spans() == "100-331"
+
+  // This loom weaves rejected cloth all through a closure, which has no open minutes.
+  expect Story { ..story, approvals: [(200, "B"), (800, "B")], closures: [(330, 800)] }.spans()
+    == "100-800"
+
+  expect Story { ..simple, rejections: [(50, "A")], approvals: [(51, "A"), (200, "B")] }.spans()
+    == "no_old_cloth"
+}
+
 test "a short last run of the old order is good cloth, unless it's rejected" {
   story = Story { ..simple, weaving: [(0, 70), (90, 100), (300, 1000)] }
   expect story.spans() == "100-300"
