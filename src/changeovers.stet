@@ -3,7 +3,6 @@ import ./breakdown { Breakdown }
 import ./counters { Speed }
 import ./mill { Change, Loom, Mill }
 import ./periods { Minute, Period, Timeline, all_time }
-import ./quality { Verdicts }
 import ./runs { Run }
 
 pub type Length = Int where it >= 1

@@ -1,7 +1,7 @@
-import ./counters { Counter, Reading }
-import ./helpers { period, timeline }
-import ./mill { Style }
-import ./visits { crew_time }
+import random
+import ./counters { Reading }
+import ./made_up { Logs, draw_logs }
+import ./model
 
 const usual = Rules { steady: 60, max_stop: 5, max_gap: 30 }
 
@@ -19,10 +19,6 @@ data Story {
   length: Int = 1000,
 }
 
-fn style(name: Str) -> Style {
-  Style { name, yarn: name, width: 190, pattern: "plain", speed: 500 }
-}
-
 fn within(pairs: [(Minute, Minute)], minute: Int) -> Bool {
   pairs.any(((start, end)) => start <= minute < end)
 }
@@ -35,17 +31,14 @@ fn Story.mill(self) -> Mill {
     if within(@weaving, at) { count += 500 }
   }
 
-  var verdicts = Map<Text, Verdicts>()
-  for (at, name) in @approvals { verdicts.get_or_insert(name, Verdicts {}).approvals.push(at) }
-  for (at, name) in @rejections {
-    verdicts.get_or_insert(name, Verdicts {}).rejections.push(at)
-  }
-
-  changes = @changes.map(((at, a, b)) => Change { at, old_style: style(a), new_style: style(b) })
-  closures = timeline(@closures)
-  crew = crew_time(@visits.map(((start, end)) => period(start, end)), closures)
-  loom = Loom { name: "T1", counter: Counter(readings), changes, verdicts, crew }
-  Mill { looms: [loom], closures }
+  Logs {
+    readings,
+    changes: @changes,
+    approvals: @approvals,
+    rejections: @rejections,
+    visits: @visits,
+    closures: @closures,
+  }.mill()
 }
 
 // Each changeover's span, or why it was left out.
@@ -168,4 +161,20 @@ test "wherever the readings fall, a short trial ends nothing, and each end is wi
     else panic("it was left out")
   expect 2 * (found.minutes.span.start - start).abs() <= read_every
   expect 2 * (found.minutes.span.end - end).abs() <= read_every
+}
+
+test "agrees with a model that goes minute by minute" (seed: u32) {
+  var rng = random.new(seed)
+  logs = draw_logs(edit rng, 1)
+  rules = Rules { ..usual, steady: 20 + rng.below(50), max_stop: 1 + rng.below(8) }
+  found = rebuild(logs.mill(), rules).map(changeover => match changeover.outcome {
+    :measured(Measured { minutes, .. }) => model.Answer.measured(
+      minutes.span.start,
+      minutes.span.end,
+      [minutes.work, minutes.waiting, minutes.trial],
+    )
+    :left_out(reason) => model.Answer.left_out(reason)
+  })
+
+  expect found == model.answers(logs, rules)
 }

@@ -1,0 +1,124 @@
+// A slow model of README.md and NOTES.md, which walks through a loom's logs a minute at a time.
+// It's for a sound counter that's read every minute, in a mill that never closes.
+import ./changeovers { Reason, Rules }
+import ./made_up { Logs, style }
+
+// The minutes are work, waiting and trial.
+pub type Answer = measured(start: Int, end: Int, minutes: [Int; 3]) | left_out(Reason)
+
+data Run { start: Int, end: Int, cloth: Int = 0, steady_at: Int? = none }
+
+pub fn answers(logs: Logs, rules: Rules) -> List<Answer> {
+  var found = List<Answer>(), since = 0, was_approved = true
+  for index, (at, from, to) in logs.changes {
+    if from == to {
+      found.push(:left_out(:same_style))
+      continue
+    }
+
+    next = logs.changes[index + 1..].first_where(((_, a, b)) => a != b)
+    until = next.map(change => change.0) else logs.readings.size + 100
+    answer = {
+      start = last_good_cloth(logs, (at, from, to), (since, until), was_approved, rules)
+      good = good_minutes(logs, to, (start, until), false)
+      if not good.has(true) { fail Reason.not_approved }
+      steady = runs(logs, to, good, rules).first_where(run => run.steady_at is not none)
+        else fail Reason.not_steady
+      Answer.measured(start, steady.start, count_minutes(logs, start, steady.start))
+    } catch reason {
+      Answer.left_out(reason)
+    }
+
+    (since, was_approved) = if answer is :measured(_, end, _) { (end, true) } else { (at, false) }
+    found.push(answer)
+  }
+
+  found
+}
+
+fn last_good_cloth(
+  logs: Logs,
+  change: (Int, Text, Text),
+  window: (Int, Int),
+  was_approved: Bool,
+  rules: Rules,
+) -> Int {
+  (at, from, to) = change
+  var found: Int? = none, has_crew_come = false
+  for run in runs(logs, from, good_minutes(logs, from, window, was_approved), rules) {
+    if run.steady_at is some(steady_at) and steady_at <= at {
+      (found, has_crew_come) = (run.end, false)
+    } else if found is some(end) and run.start < at {
+      for minute in end..run.start { has_crew_come = has_crew_come or has_crew(logs, minute) }
+      if not has_crew_come { found = run.end }
+    }
+  }
+
+  end = found else fail Reason.no_old_cloth
+  verdicts = logs.approvals + logs.rejections
+  if verdicts.any(((minute, name)) => name == to and window.0 <= minute < end) {
+    fail Reason.no_stop
+  }
+
+  later = runs(logs, from, List.filled_by(at, minute => minute >= end), rules)
+  if later.any(run => run.steady_at is not none) { fail Reason.ran_rejected }
+  end
+}
+
+// Whether the style stood approved in each minute, until the window ends.
+fn good_minutes(logs: Logs, name: Str, window: (Int, Int), was_approved: Bool) -> List<Bool> {
+  var good = List.filled(window.0, false), is_good = was_approved
+  for minute in window.0..window.1 {
+    if logs.approvals.any(((at, each)) => at == minute and each == name) { is_good = true }
+    if logs.rejections.any(((at, each)) => at == minute and each == name) { is_good = false }
+    good.push(is_good)
+  }
+
+  good
+}
+
+fn runs(logs: Logs, name: Str, good: [Bool], rules: Rules) -> List<Run> {
+  var found = List<Run>(), has_ended = true
+  speed = style(name).speed
+  for minute, is_good in good {
+    pace = picks_in(logs, minute) * 100 / speed
+    if not is_good or pace < 50 {
+      stopped = minute + 1 - (found.last()?.end else 0)
+      if not is_good or has_crew(logs, minute) or stopped > rules.max_stop { has_ended = true }
+      continue
+    }
+
+    if has_ended { found.push(Run { start: minute, end: minute }) }
+    has_ended = false
+    edit run = found[found.size - 1]
+    run.end = minute + 1
+    run.cloth += min(pace, 100)
+    if run.steady_at is none and run.cloth >= rules.steady * 100 { run.steady_at = run.end }
+  }
+
+  found
+}
+
+fn count_minutes(logs: Logs, start: Int, end: Int) -> [Int; 3] {
+  var work = 0, waiting = 0, trial = 0
+  for minute in start..end {
+    if picks_in(logs, minute) > 0 {
+      trial += 1
+    } else if has_crew(logs, minute) {
+      work += 1
+    } else {
+      waiting += 1
+    }
+  }
+
+  [work, waiting, trial]
+}
+
+fn picks_in(logs: Logs, minute: Int) -> Int {
+  later = logs.readings.get(minute + 1) else return 0
+  later.count - logs.readings[minute].count
+}
+
+fn has_crew(logs: Logs, minute: Int) -> Bool {
+  logs.visits.any(((start, end)) => start <= minute < end)
+}
