@@ -167,8 +167,10 @@ fn first_steady_run(
   closures: Timeline,
   rules: Rules,
 ) -> Run? {
-  stretches = loom.counter.stretches(period, speed, closures)
-    .filter(stretch => not runs.hides_adjustment(stretch, loom.crew, rules.max_stop))
+  stretches = loom.counter.stretches_where(period, speed, closures, between_readings => {
+    not runs.hides_adjustment(between_readings, loom.crew, rules.max_stop)
+  })
+
   for run in runs.split(stretches, loom.crew, closures, rules.max_stop) {
     if run.until_steady(rules.steady) is some(part) { return part }
   }

@@ -141,6 +141,20 @@ test "an adjustment between two readings still ends a trial" {
   expect story.spans() == "90-270"
 }
 
+test "a closure between two readings doesn't hide an adjustment" {
+  // From minute 210 to 270 the loom loses 4 minutes before the closure, and 4 after it.
+  story = Story {
+    ..simple,
+    weaving: [(0, 90), (210, 221), (259, 1000)],
+    visits: [(100, 259)],
+    closures: [(225, 255)],
+    unread: [(225, 255)],
+    read_every: 30,
+  }
+
+  expect story.spans() == "90-270"
+}
+
 type Step = Int where 1 <= it <= 30
 type Short = Int where 1 <= it <= 59
 

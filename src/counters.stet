@@ -43,6 +43,18 @@ pub fn Counter.is_empty(self) -> Bool { @intervals.is_empty() }
 
 // The parts of the window in which the loom mostly ran, in order.
 pub fn Counter.stretches(self, window: Period, speed: Speed, closures: Timeline) -> List<Stretch> {
+  @stretches_where(window, speed, closures, _ => true)
+}
+
+// `keep` judges all the stretches between two readings at once. There's more than one if the mill
+// closed in between.
+pub fn Counter.stretches_where(
+  self,
+  window: Period,
+  speed: Speed,
+  closures: Timeline,
+  keep: fn([Stretch]) -> Bool,
+) -> List<Stretch> {
   claim every stretch in result { window.has(stretch.period.start) }
 
   var found = List<Stretch>()
@@ -51,10 +63,14 @@ pub fn Counter.stretches(self, window: Period, speed: Speed, closures: Timeline)
     parts = interval.weaving_time(speed, closures)
     pace = interval.pace(parts, speed)
     if pace < least_pace or pace > most_pace { continue }
+
+    earlier = found.size
     for part in parts {
       period = part.overlap(window) else continue
       found.push(Stretch { period, pace: Int(min(pace, 100)) })
     }
+
+    if not keep(found[earlier..]) { found.truncate(earlier) }
   }
 
   found

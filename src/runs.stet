@@ -56,11 +56,12 @@ fn is_brief_stop(stop: Period, crew: Timeline, closures: Timeline, max_stop: Int
   crew.minutes_outside(stop) == stop.minutes() and closures.minutes_outside(stop) <= max_stop
 }
 
-// Readings that are far apart can hide a stop inside a stretch. If the crew was there, and the loom
-// lost more time than a brief stop takes, it was presumably still being adjusted.
-pub fn hides_adjustment(stretch: Stretch, crew: Timeline, max_stop: Size) -> Bool {
-  lost = stretch.period.minutes() * 100 - cloth(stretch)
-  lost > max_stop * 100 and not crew.inside(stretch.period).is_empty()
+// Two readings that are far apart can hide a stop in the stretches between them. If the crew was
+// there, and the loom lost more time than a brief stop takes, it was presumably still being
+// adjusted.
+pub fn hides_adjustment(stretches: [Stretch], crew: Timeline, max_stop: Size) -> Bool {
+  lost = stretches.sum(stretch => stretch.period.minutes() * 100 - cloth(stretch))
+  lost > max_stop * 100 and stretches.any(stretch => not crew.inside(stretch.period).is_empty())
 }
 
 // The run as far as it took to weave what the loom would weave at full speed in `steady` minutes.
