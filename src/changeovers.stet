@@ -92,9 +92,8 @@ fn last_good_cloth(
   if was_approved { verdicts.approvals.push(window.start) }
   good_runs = runs_during(loom, verdicts.good_time(window), speed, closures, rules)
     .filter(run => run.start() < change.at)
-  last_steady = good_runs.find_last_where(run => {
-    run.until_steady(rules.steady) is some(part) and part.end() <= change.at
-  }) else fail Reason.no_old_cloth
+  last_steady = good_runs.find_last_where(run => run.is_steady_by(rules.steady, change.at))
+    else fail Reason.no_old_cloth
 
   // Short runs after that are the end of the old order, until the setup crew comes. From then on
   // they're trials of a change that was logged late.

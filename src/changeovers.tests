@@ -58,6 +58,12 @@ test "a change may be logged early or late" {
   expect Story { ..story, changes: [(each(60, 100, 155, 250, 359), "A", "B")] }.spans() == "100-300"
 }
 
+test "a change may be logged an hour into the old run, though the next reading is later" {
+  story = Story { ..simple, read_every: 25 }
+  expect Story { ..story, changes: [(60, "A", "B")] }.spans() == "100-300"
+  expect Story { ..story, changes: [(59, "A", "B")] }.spans() == "no_old_cloth"
+}
+
 test "a trial that's a minute short doesn't end the changeover, though it's approved" {
   expect Story { ..simple, weaving: [(0, 100), (200, 259), (300, 1000)] }.spans() == "100-300"
   expect Story { ..simple, weaving: [(0, 100), (200, 260), (300, 1000)] }.spans() == "100-200"

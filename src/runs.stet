@@ -84,5 +84,14 @@ pub fn Run.until_steady(self, steady: Int) -> Run? {
   none
 }
 
+// Whether the run had woven that much when the minute began, wherever the readings fell.
+pub fn Run.is_steady_by(self, steady: Int, minute: Minute) -> Bool {
+  woven = @stretches.sum(stretch => {
+    (minute.clamp(stretch.period.start, stretch.period.end) - stretch.period.start) * stretch.pace
+  })
+
+  woven / 100 >= steady
+}
+
 // In hundredths of a minute at full speed.
 fn cloth(stretch: Stretch) -> Int { stretch.period.minutes() * stretch.pace }
