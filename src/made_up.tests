@@ -88,3 +88,25 @@ fn draw_event(edit rng: Rng, edit logs: Logs, edit picks: List<Int>, name: Str) 
     }
   }
 }
+
+// The same logs, had the mill closed for a while as minute `at` was about to begin. Visits are left
+// open over the closure, and a reading that's due just then is taken at closing or at opening.
+pub fn Logs.with_closure(self, at: Minute, minutes: Int, reads_at_closing: Bool) -> Logs {
+  last_unmoved = if reads_at_closing { at } else { at - 1 }
+  Logs {
+    readings: @readings.map(each => Reading { ..each, at: moved(each.at, last_unmoved, minutes) }),
+    changes: @changes.map(((time, a, b)) => (moved(time, at - 1, minutes), a, b)),
+    approvals: @approvals.map(((time, name)) => (moved(time, at - 1, minutes), name)),
+    rejections: @rejections.map(((time, name)) => (moved(time, at - 1, minutes), name)),
+    visits: @visits.map(
+      ((start, end)) => (moved(start, at - 1, minutes), moved(end, at - 1, minutes))
+    ),
+    closures: @closures.map(
+      ((start, end)) => (moved(start, at - 1, minutes), moved(end, at - 1, minutes))
+    ) + [(at, at + minutes)],
+  }
+}
+
+fn moved(time: Minute, last_unmoved: Int, minutes: Int) -> Minute {
+  if time > last_unmoved { time + minutes } else { time }
+}

@@ -1,4 +1,7 @@
+import random
+import ./changeovers { Rules }
 import ./helpers { kind, sample }
+import ./made_up { Logs, draw_logs }
 
 fn row(samples: [Sample], initials: Str) -> Row {
   Plan(samples).rows.first_where(each => each.kind == kind(initials))
@@ -34,4 +37,23 @@ test "percentiles are times that were seen" {
   found = row([50, 900, 10, 40, 20].map(minutes => sample("p", minutes)), "p")
   expect (found.percentile(50), found.percentile(80)) == (40, 50)
   expect row([], "p").percentile(50) is none
+}
+
+fn samples_in(logs: Logs) -> List<Sample> {
+  samples_of(changeovers.rebuild(logs.mill(), Rules { steady: 60, max_stop: 5, max_gap: 30 }))
+}
+
+test "closures that move everything after them later leave the plan as it was" (seed: u32) {
+  var rng = random.new(seed)
+  logs = draw_logs(edit rng, [1, 5, 15, 30, 31][rng.below(5)])
+  end = logs.readings[logs.readings.size - 1].at
+
+  // The latest goes in first, so that it's moved by the others.
+  var closed = logs
+  for at in reverse List.filled_by(1 + rng.below(40), _ => rng.below(end)).sorted() {
+    closed = closed.with_closure(at, [1, 4, 30, 1440][rng.below(4)], rng.below(2) == 0)
+  }
+
+  expect samples_in(closed) == samples_in(logs)
+  expect Plan(samples_in(closed)) == Plan(samples_in(logs))
 }
