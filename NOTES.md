@@ -22,7 +22,7 @@ None.
 - A counter that falls was reset to zero. Picks between the last reading and the reset are lost.
 - Between two readings, a loom is in a run if it wove at least half of what the style's speed would give. More than twice that is a fault of the counter, and leaves out the changeover that it falls in.
 - If the crew was there, and the loom lost more than `--max-stop` minutes between two readings, that time is no part of the new style's steady run. The minutes on both sides of a closure are judged together, and only those in which the cloth stood approved.
-- Trial minutes are the picks divided by the new style's speed, rounded up for each pair of readings.
+- Trial minutes are the picks divided by the new style's speed, rounded up for each pair of readings. They fall in closed time only if the mill was closed all the time between the two, or the picks are more than twice what the faster of the two styles would weave in the open part.
 - A rejection stands until the next approval, and outweighs one in the same minute. It ends a run of either style, however soon the cloth is approved again. Once a run is steady, a rejection doesn't reopen its changeover.
 - The old style needs a steady good run before the change's logged time. Later short runs that begin before that time are good cloth too, until the crew attends a stop.
 - A loom's first style is taken as approved. After a change that was left out, its new style needs an approval from the logged time on.

@@ -152,7 +152,7 @@ fn measure(
       rules,
     )
     span = Period { start: window.start, end: steady_run.start() }
-    running = loom.counter.running(span, speed, closures)
+    running = loom.counter.running(span, speed, change.top_speed(), closures)
     return Measured { minutes: Breakdown(span, running, loom.crew, closures), steady_run }
   }
 
@@ -179,7 +179,7 @@ fn first_steady_run(
 
 // Fails unless the counter can be relied on, from the last good minute until the loom was steady.
 fn check_counter(loom: Loom, change: Change, period: Period, closures: Timeline, rules: Rules) {
-  top_speed = max(change.old_style.speed, change.new_style.speed)
+  top_speed = change.top_speed()
   if loom.counter.has_jump(period, top_speed) { fail Reason.counter_jump }
   if loom.counter.has_gap(period, top_speed, closures, rules.max_gap) { fail Reason.counter_gap }
 }

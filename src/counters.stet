@@ -77,14 +77,21 @@ pub fn Counter.stretches_where(
 }
 
 // The minutes in and around the window in which the loom ran. Two readings say for how long it ran
-// between them, but not when, so those minutes are put next to the busier neighbor.
-pub fn Counter.running(self, window: Period, speed: Speed, closures: Timeline) -> Timeline {
+// between them, but not when, so those minutes are put next to the busier neighbor. Picks
+// that could have been woven at `top_speed` while the mill was open aren't taken for overtime.
+pub fn Counter.running(
+  self,
+  window: Period,
+  speed: Speed,
+  top_speed: Speed,
+  closures: Timeline,
+) -> Timeline {
   var found = List<Period>()
   (first, end) = @positions(window)
   for i in first..end {
     is_starting_up =
       0 < i < @intervals.size - 1 and @intervals[i + 1].picks > @intervals[i - 1].picks
-    var parts = @intervals[i].weaving_time(speed, closures)
+    var parts = @intervals[i].weaving_time(top_speed, closures)
     if is_starting_up { parts.reverse() }
 
     var left = @intervals[i].picks.ceil_div(speed)

@@ -37,7 +37,7 @@ test "a jump is no cloth" {
 
 test "a few picks are a few minutes of running, next to the busier neighbor" {
   loom = counter([(0, 0), (30, 0), (60, 450), (90, 750), (120, 750)])
-  expect loom.running(day, speed, always_open).periods == [period(55, 63)]
+  expect loom.running(day, speed, speed, always_open).periods == [period(55, 63)]
 }
 
 test "readings may be far apart while the loom stands" {
@@ -50,7 +50,7 @@ test "picks between readings on either side of a closure were woven while open" 
   loom = counter([(0, 0), (1000, 1000)])
   closures = timeline([(5, 995)])
   expect loom.stretches(day, speed, closures) == [stretch(0, 5, 100), stretch(995, 1000, 100)]
-  expect loom.running(day, speed, closures).periods == [period(0, 5), period(995, 1000)]
+  expect loom.running(day, speed, speed, closures).periods == [period(0, 5), period(995, 1000)]
   expect not loom.has_gap(day, speed, closures, 30)
 }
 

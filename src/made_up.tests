@@ -21,6 +21,7 @@ pub fn style(name: Str) -> Style {
   match name {
     "Twill" => Style { ..plain, yarn: "A", pattern: "twill", speed: 600 }
     "Wide" => Style { ..plain, width: 280, speed: 350 }
+    "Slow" => Style { ..plain, speed: 200 }
     else => plain
   }
 }

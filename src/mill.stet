@@ -12,6 +12,8 @@ pub data Style { name: Text, yarn: Text, width: Width, pattern: Text, speed: Spe
 // `at` is when the change was logged, which is only roughly when it was made.
 pub data Change { at: Minute, old_style: Style, new_style: Style }
 
+pub fn Change.top_speed(self) -> Speed { max(@old_style.speed, @new_style.speed) }
+
 pub data Loom {
   name: Text,
   counter: Counter,

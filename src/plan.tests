@@ -1,5 +1,6 @@
 import random
 import ./changeovers { Rules }
+import ./counters { Reading }
 import ./helpers { kind, sample }
 import ./made_up { Logs, draw_logs }
 
@@ -56,4 +57,24 @@ test "closures that move everything after them later leave the plan as it was" (
 
   expect samples_in(closed) == samples_in(logs)
   expect Plan(samples_in(closed)) == Plan(samples_in(logs))
+}
+
+test "a fast style's last cloth before a closure isn't overtime on a slow one" {
+  counts = [
+    (0, 0),
+    (30, 15_000),
+    (60, 30_000),
+    (90, 45_000),
+    (300, 45_000),
+    (330, 51_000),
+    (360, 57_000),
+  ]
+  logs = Logs {
+    readings: counts.map(((at, count)) => Reading { at, count }),
+    changes: [(100, "A", "Slow")],
+    approvals: [(200, "Slow")],
+  }
+
+  expect samples_in(logs.with_closure(90, 1440, each(true, false))).map(found => found.minutes)
+    == [Minutes { work: 0, waiting: 210, trial: 0 }]
 }
