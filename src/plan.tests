@@ -59,6 +59,24 @@ test "closures that move everything after them later leave the plan as it was" (
   expect Plan(samples_in(closed)) == Plan(samples_in(logs))
 }
 
+// The added readings can move a trial's minutes within the time between two others, and so between
+// work, waiting and trial.
+test "nor does a changeover take longer if the counter is read all through a closure" (seed: u32) {
+  var rng = random.new(seed)
+  logs = draw_logs(edit rng, [1, 5, 15, 30][rng.below(4)])
+  var closed = copy logs
+  for index, last in reverse logs.readings {
+    if rng.below(logs.readings.size) >= 10 { continue }
+    closed = closed.with_closure(last.at, 60, true)
+    for after in [60, 40, 20] {
+      closed.readings.insert(index + 1, Reading { ..last, at: last.at + after })
+    }
+  }
+
+  expect samples_in(closed).map(found => (found.kind, found.minutes.total()))
+    == samples_in(logs).map(found => (found.kind, found.minutes.total()))
+}
+
 test "a fast style's last cloth before a closure isn't overtime on a slow one" {
   counts = [
     (0, 0),
