@@ -1,7 +1,11 @@
 // These tests run the real main on a simulated machine.
+import random { Rng }
 import server/scenarios { CommandResult, run_command, start_command, write_file }
 import ./cells { format_minute, minute_of, parse_time }
+import ./changeovers { Reason }
 import ./helpers { Early, between, is_in, one_changeover, period }
+import ./kinds { kind_of }
+import ./made_up { Logs, draw_logs, style }
 import ./periods { Period }
 
 fn with_logs(scene: fn()) {
@@ -69,11 +73,27 @@ test "plan says what the logs lack" with scenarios {
   })
 }
 
+const counters_with_a_stop = """
+  loom,time,picks
+  T1,2026-03-02 06:00,0
+  T1,2026-03-02 06:30,18000
+  T1,2026-03-02 07:00,36000
+  T1,2026-03-02 12:15,36000
+  T1,2026-03-02 12:45,51000
+  T1,2026-03-02 12:55,51000
+  T1,2026-03-02 13:25,66000
+  """
+
 test "the options change the rules" with scenarios {
   with_logs(() => {
     expect run_command("list logs --steady 61").stdout.contains("the old style has no steady")
     expect run_command("list logs --max-gap 29").stdout.contains("too far apart")
     expect run_command("list logs --steady 0").exit_code == 2
+
+    // The loom stops for 10 minutes, half an hour after the approval.
+    write_file("logs/counters.csv", counters_with_a_stop)
+    expect run_command("list logs --max-stop 9").stdout.contains("the new style has no steady")
+    expect run_command("list logs --max-stop 10").stdout.contains("2026-03-02 12:15")
   })
 }
 
@@ -306,5 +326,92 @@ test "a visit left open over a closure gives the same answers as one that's sign
 
     expect answers[0] == answers[1]
     expect answers[0].all(ran => ran.exit_code == 0)
+  })
+}
+
+// Shuffles the rows, and repeats some of them in lower case. A loom is shown as it's first spelled.
+fn write_rows(edit rng: Rng, file: Str, header: Str, rows: [Text]) {
+  var first = copy rows
+  rng.shuffle(edit first)
+  repeats = first.filter(_ => rng.below(4) == 0).map(row => row.lower_ascii())
+  write_file("logs/{file}", "{header}\n{(first + repeats).join("\n")}")
+}
+
+// The looms are T0, T1 and so on, and have the same closures.
+fn write_mill(edit rng: Rng, looms: [Logs]) {
+  var changes = List<Text>()
+  var counters = List<Text>()
+  var verdicts = List<Text>()
+  var visits = List<Text>()
+  for number, logs in looms {
+    for (at, from, to) in logs.changes { changes.push("T{number},{format_minute(at)},{from},{to}") }
+    for each in logs.readings {
+      counters.push("T{number},{format_minute(each.at)},{each.count}")
+    }
+
+    for (at, name) in logs.approvals { verdicts.push("T{number},{format_minute(at)},{name},onay") }
+    for (at, name) in logs.rejections { verdicts.push("T{number},{format_minute(at)},{name},ret") }
+    for ends in logs.visits { visits.push("T{number},{period_cells(ends)}") }
+  }
+
+  styles = ["A", "B", "Twill", "Wide"].map(name => {
+    each = style(name)
+    "{name},{each.yarn},{each.width},{each.pattern},{each.speed}"
+  })
+
+  write_rows(edit rng, "styles.csv", "style,yarn,width,pattern,speed", styles)
+  write_rows(edit rng, "changes.csv", "loom,time,from,to", changes)
+  write_rows(edit rng, "counters.csv", "loom,time,picks", counters)
+  write_rows(edit rng, "approvals.csv", "loom,time,style,result", verdicts)
+  write_rows(edit rng, "visits.csv", "loom,start,end", visits)
+  write_rows(edit rng, "closed.csv", "start,end", looms[0].closures.map(period_cells))
+}
+
+fn period_cells(ends: (Int, Int)) -> Text { "{format_minute(ends.0)},{format_minute(ends.1)}" }
+
+// What `list` should say of each of the loom's changes, with one space between words.
+fn rows_for(name: Str, logs: Logs) -> List<Text> {
+  alone = changeovers.rebuild(logs.mill(), Rules { steady: 60, max_stop: 5, max_gap: 30 })
+  List.filled_by(logs.changes.size, index => {
+    (at, from, to) = logs.changes[index]
+    details = match alone[index].outcome {
+      :measured(found) => {
+        minutes = found.minutes
+        span = minutes.span
+        numbers = [minutes.work, minutes.waiting, minutes.trial, minutes.closed, span.minutes()]
+        "{kind_of(alone[index].change).kind_name()} {format_minute(span.start)} {format_minute(span.end)} "
+          + numbers.map(number => "{number}").join(" ")
+      }
+      :left_out(reason) => "{format_minute(at)} {reason.message}"
+    }
+
+    "{name} {from} {to} {details}"
+  })
+}
+
+test "each row of changes.csv is one row of list, which no other loom's logs affect" (seed: u32)
+    with scenarios {
+  var rng = random.new(seed)
+  closing = rng.below(900)
+  var looms = List.filled_by(3, _ => {
+    Logs { ..draw_logs(edit rng, 15), closures: [(closing, closing + 40)] }
+  })
+
+  // This loom has no readings, and its changes are in the same minutes as another's.
+  looms.push(Logs { changes: looms[0].changes })
+
+  var expected = List<Text>()
+  for number, logs in looms { expected.append(rows_for("T{number}", logs)) }
+
+  scenarios.run(main, autostart: false, () => {
+    write_mill(edit rng, looms)
+    lines = run_command("list logs").stdout.lines().map(line => line.words().list().join(" "))
+    rows = lines.filter(line => line.starts_with("T"))
+    expect rows.sorted() == expected.sorted()
+
+    left_out = lines.count(line => Reason.all.any(reason => line.ends_with(reason.message)))
+    measured = rows.size - left_out
+    expect lines.has("Measured: {measured}") and lines.has("Left out: {left_out}")
+    expect run_command("plan logs").stdout.starts_with("Measured {measured} of 12 style changes.")
   })
 }
