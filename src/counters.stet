@@ -16,15 +16,71 @@ pub data Reading { at: Minute, count: Size }
 // A time in which the loom mostly ran.
 pub data Stretch { period: Period, pace: Percent }
 
+// In hundredths of a minute at full speed.
+pub spec fn cloth_in(stretches: [Stretch], period: Period) -> Int {
+  stretches.sum(each => if period.includes(each.period) {
+    (each.period.end - each.period.start) * each.pace
+  } else {
+    0
+  })
+}
+
 // From one reading to the next.
 type Interval { period: Period, picks: Int } where period.start < period.end, picks >= 0
 
 pub type Counter { intervals: List<Interval> }
+  claim every i in 1..@intervals.size { @intervals[i - 1].period.end == @intervals[i].period.start }
+
+// Whether the counter rose between the readings on either side of the minute.
+pub spec fn Counter.rose_around(self, minute: Int) -> Bool {
+  any interval in @intervals {
+    interval.picks > 0 and interval.period.start <= minute < interval.period.end
+  }
+}
+
+// How far the counter rose between the readings on either side of these minutes.
+pub spec fn Counter.picks_around(self, start: Int, end: Int) -> Int {
+  picks_in(@intervals, start, end)
+}
+
+spec fn picks_in(intervals: [Interval], start: Int, end: Int) -> Int {
+  intervals.sum(each => if each.period.start < end and start < each.period.end {
+    each.picks
+  } else {
+    0
+  })
+}
+
+// How far the counter rose from each reading in this minute to the next reading.
+spec fn rise_from(readings: [Reading], minute: Int) -> Int {
+  range_list(1, readings.size)
+    .sum(i => if readings[i - 1].at == minute { rise(readings[i - 1], readings[i]) } else { 0 })
+}
+
+spec fn rise(earlier: Reading, later: Reading) -> Int {
+  later.count - if later.count < earlier.count { 0 } else { earlier.count }
+}
 
 // The readings are in the order in which they were taken.
 pub fn Counter.new(readings: [Reading]) -> Counter {
+  // No pick is invented, or moved to another time.
+  claim every interval in result.intervals {
+    any i in 1..readings.size {
+      readings[i - 1].at == interval.period.start
+        and readings[i].at == interval.period.end
+        and interval.picks == rise_from(readings[..i + 1], interval.period.start)
+    }
+  }
+
   var intervals = List<Interval>(), picks = 0
   for i in 1..readings.size {
+    invariant if intervals.last() is some(last) { last.period.end == readings[i - 1].at }
+    invariant every k in 0..i {
+      k < readings.size and readings[k].at <= readings[i - 1].at or readings.size == 0
+    }
+
+    invariant if readings.size > 0 { picks == rise_from(readings[..i], readings[i - 1].at) }
+
     (earlier, later) = (readings[i - 1], readings[i])
     was_reset = later.count < earlier.count
     picks += if was_reset { later.count } else { later.count - earlier.count }
@@ -55,22 +111,35 @@ pub fn Counter.stretches_where(
   closures: Timeline,
   keep: fn([Stretch]) -> Bool,
 ) -> List<Stretch> {
-  claim every stretch in result { window.has(stretch.period.start) }
+  claim every stretch in result {
+    window.has(stretch.period.start) and window.includes(stretch.period)
+  }
 
-  var found = List<Stretch>()
+  claim every stretch in result {
+    every minute in stretch.period.start..stretch.period.end { @rose_around(minute) }
+  }
+
+  // No cloth is credited that the counter didn't count.
+  claim every period: Period {
+    cloth_in(result, period) * speed <= @picks_around(period.start, period.end) * 100
+  }
+
+  var found = List<Stretch>(), own = List<Stretch>()
   (first, end) = @positions(window)
-  for interval in @intervals[first..end] {
-    parts = interval.weaving_time(speed, closures)
-    pace = interval.pace(parts, speed)
-    if pace < least_pace or pace > most_pace { continue }
-
-    earlier = found.size
-    for part in parts {
-      period = part.overlap(window) else continue
-      found.push(Stretch { period, pace: Int(min(pace, 100)) })
+  for at, interval in @intervals[first..end] {
+    invariant every period: Period {
+      cloth_in(found, period) * speed
+        <= picks_in(@intervals[..first + at], period.start, period.end) * 100
     }
 
-    if not keep(found[earlier..]) { found.truncate(earlier) }
+    interval.find_stretches(edit own, window, speed, closures)
+    if keep(own) {
+      prove every period: Period {
+        cloth_in(found + own, period) == cloth_in(found, period) + cloth_in(own, period)
+      }
+
+      found.extend(own)
+    }
   }
 
   found
@@ -86,9 +155,17 @@ pub fn Counter.running(
   top_speed: Speed,
   closures: Timeline,
 ) -> Timeline {
+  claim every minute: Int {
+    if result.has(minute) { @rose_around(minute) }
+  }
+
   var found = List<Period>()
   (first, end) = @positions(window)
   for i in first..end {
+    invariant every period in found {
+      every minute in period.start..period.end { @rose_around(minute) }
+    }
+
     is_starting_up =
       0 < i < @intervals.size - 1 and @intervals[i + 1].picks > @intervals[i - 1].picks
     var parts = @intervals[i].weaving_time(top_speed, closures)
@@ -96,6 +173,12 @@ pub fn Counter.running(
 
     var left = @intervals[i].picks.ceil_div(speed)
     for part in parts {
+      invariant left >= 0 and (left == 0 or @intervals[i].picks > 0)
+      invariant every period in found {
+        every minute in period.start..period.end { @rose_around(minute) }
+      }
+
+      prove @intervals[i].period.includes(part)
       minutes = min(left, part.minutes())
       start = if is_starting_up { part.end - minutes } else { part.start }
       found.push(Period { start, end: start + minutes })
@@ -134,9 +217,55 @@ fn Counter.positions(self, window: Period) -> (Int, Int) {
   )
 }
 
+// Replaces what's in `found`. A year has millions of intervals, so they share one list.
+fn Interval.find_stretches(
+  self,
+  edit found: List<Stretch>,
+  window: Period,
+  speed: Speed,
+  closures: Timeline,
+) {
+  claim every stretch in found {
+    window.has(stretch.period.start)
+      and window.includes(stretch.period)
+      and @period.includes(stretch.period)
+      and stretch.period.start < stretch.period.end
+      and @picks > 0
+  }
+
+  claim every period: Period {
+    cloth_in(found, period) * speed <= picks_in([self], period.start, period.end) * 100
+  }
+
+  found.clear()
+  parts = @weaving_time(speed, closures)
+  exact_pace = @pace(parts, speed)
+  if exact_pace < least_pace or exact_pace > most_pace { return }
+
+  pace = Int(min(exact_pace, 100))
+  prove total_minutes(parts) * pace * speed <= @picks * 100
+  for at, part in parts {
+    invariant every period: Period {
+      cloth_in(found, period) <= parts[..at].sum(each => each.end - each.start) * pace
+    }
+
+    period = part.overlap(window) else continue
+    found.push(Stretch { period, pace })
+  }
+
+  prove every period: Period { cloth_in(found, period) * speed <= @picks * 100 }
+  prove every period: Period {
+    if not (@period.start < period.end and period.start < @period.end) {
+      cloth_in(found, period) == 0
+    }
+  }
+}
+
 // The parts of the interval in which its picks were woven. Those are the open ones, unless it must
 // have taken overtime.
 fn Interval.weaving_time(self, speed: Speed, closures: Timeline) -> List<Period> {
+  claim every part in result { @period.includes(part) }
+
   open = closures.outside(@period)
   if open.is_empty() or @pace(open, speed) > most_pace { [@period] } else { open }
 }

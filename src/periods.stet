@@ -15,6 +15,10 @@ pub fn Period.minutes(self) -> Int { @end - @start }
 
 pub fn Period.has(self, minute: Int) -> Bool { @start <= minute < @end }
 
+pub spec fn Period.includes(self, other: Period) -> Bool {
+  @start <= other.start and other.end <= @end
+}
+
 // Returns none if the two have no minute in common.
 pub fn Period.overlap(self, other: Period) -> Period? {
   start = max(@start, other.start)
@@ -79,6 +83,8 @@ pub fn Timeline.state_from(self, window: Period) -> (Bool, Minute) {
 
 // The parts of the window that are in the timeline, in order.
 pub fn Timeline.inside(self, window: Period) -> List<Period> {
+  claim every part in result { window.includes(part) }
+
   later = @periods[@periods.partition_point(period => period.end <= window.start)..]
   later[..later.partition_point(period => period.start < window.end)].filter_map(
     period => period.overlap(window)
@@ -87,6 +93,8 @@ pub fn Timeline.inside(self, window: Period) -> List<Period> {
 
 // The parts of the window that aren't in the timeline, in order.
 pub fn Timeline.outside(self, window: Period) -> List<Period> {
+  claim every part in result { window.includes(part) }
+
   var parts = List<Period>(), start = window.start
   for period in @inside(window) {
     if start < period.start { parts.push(Period { start, end: period.start }) }
@@ -114,4 +122,8 @@ pub fn Timeline.minutes_outside(self, window: Period) -> Int {
   total
 }
 
-pub fn total_minutes(periods: [Period]) -> Int { periods.sum(period => period.minutes()) }
+pub fn total_minutes(periods: [Period]) -> Int {
+  claim result == periods.sum(period => period.end - period.start)
+
+  periods.sum(period => period.minutes())
+}
