@@ -1,6 +1,6 @@
 // Rebuilds each changeover, from the last good cloth to steady good cloth again.
 import ./breakdown { Breakdown }
-import ./counters { Speed }
+import ./counters { Speed, cloth_in }
 import ./mill { Change, Loom, Mill }
 import ./periods { Minute, Period, Timeline, all_time }
 import ./runs { Run }
@@ -34,8 +34,47 @@ pub fn Changeover.minutes(self) -> Breakdown? {
   if @outcome is :measured(found) { found.minutes } else { none }
 }
 
+// A short trial run never ends a changeover.
+spec fn Measured.ends_steady(
+  self,
+  loom: Loom,
+  change: Change,
+  closures: Timeline,
+  rules: Rules,
+) -> Bool {
+  @minutes.span.end == @steady_run.start()
+    and is_steady(@steady_run, loom, change.new_style.speed, closures, rules)
+}
+
+spec fn is_steady(run: Run, loom: Loom, speed: Speed, closures: Timeline, rules: Rules) -> Bool {
+  run.running_minutes() >= rules.steady
+    and run.is_unbroken(loom.crew, closures, rules.max_stop)
+    and run.is_counted(loom.counter, speed, rules.steady)
+}
+
+// Nor does cloth that quality hasn't approved since the changeover began, or that it rejects before
+// the run is steady.
+spec fn Measured.ends_approved(self, loom: Loom, change: Change) -> Bool {
+  @minutes.span.end < @steady_run.end() and every minute in @minutes.span.end..@steady_run.end() {
+    loom.verdicts_on(change.new_style).is_good(@minutes.span.start, minute)
+  }
+}
+
+spec fn Changeover.is_true_to(self, loom: Loom, closures: Timeline, rules: Rules) -> Bool {
+  @loom == loom.name
+    and loom.changes.has(@change)
+    and if @outcome is :measured(found) {
+      found.ends_steady(loom, @change, closures, rules) and found.ends_approved(loom, @change)
+    } else {
+      true
+    }
+}
+
 pub fn rebuild(mill: Mill, rules: Rules) -> List<Changeover> {
   claim result.size == mill.looms.sum(loom => loom.changes.size)
+  claim every changeover in result {
+    any loom in mill.looms { changeover.is_true_to(loom, mill.closures, rules) }
+  }
 
   var found = List<Changeover>()
   for loom in mill.looms { found.append(rebuild_loom(loom, mill.closures, rules)) }
@@ -44,6 +83,7 @@ pub fn rebuild(mill: Mill, rules: Rules) -> List<Changeover> {
 
 fn rebuild_loom(loom: Loom, closures: Timeline, rules: Rules) -> List<Changeover> {
   claim result.map(changeover => changeover.change) == loom.changes
+  claim every changeover in result { changeover.is_true_to(loom, closures, rules) }
 
   // Each search begins where the last changeover ended, so no two of them share a minute. What the
   // loom wove when its logs begin is taken as approved.
@@ -125,16 +165,8 @@ fn measure(
   closures: Timeline,
   rules: Rules,
 ) -> Measured {
-  // A short trial run never ends a changeover.
   claim if succeeds {
-    result.minutes.span.end == result.steady_run.start()
-      and result.steady_run.running_minutes() >= rules.steady
-      and result.steady_run.is_unbroken(loom.crew, closures, rules.max_stop)
-  }
-
-  // Nor does cloth that quality hasn't approved since the changeover began.
-  claim if succeeds {
-    loom.verdicts_on(change.new_style).is_good(result.minutes.span.start, result.minutes.span.end)
+    result.ends_steady(loom, change, closures, rules) and result.ends_approved(loom, change)
   }
 
   speed = change.new_style.speed
@@ -166,12 +198,26 @@ fn first_steady_run(
   closures: Timeline,
   rules: Rules,
 ) -> Run? {
+  claim if result is some(run) {
+    is_steady(run, loom, speed, closures, rules)
+      and period.start <= run.start() < run.end() <= period.end
+  }
+
   stretches = loom.counter.stretches_where(period, speed, closures, between_readings => {
     not runs.hides_adjustment(between_readings, loom.crew, rules.max_stop)
   })
 
   for run in runs.split(stretches, loom.crew, closures, rules.max_stop) {
-    if run.until_steady(rules.steady) is some(part) { return part }
+    part = run.until_steady(rules.steady) else continue
+    prove part.is_unbroken(loom.crew, closures, rules.max_stop)
+    proof runs.cloth_is_between_ends(part, loom.crew, closures, rules.max_stop)
+    spec whole = Period { start: part.start(), end: part.end() }
+    prove cloth_in(part.stretches, whole) >= rules.steady * 100
+    prove cloth_in(part.stretches, whole) <= cloth_in(run.stretches, whole)
+    prove cloth_in(stretches, whole) >= rules.steady * 100
+    prove loom.counter.picks_around(part.start(), part.end()) >= rules.steady * speed
+    prove every stretch in part.stretches { stretches.has(stretch) }
+    return part
   }
 
   none

@@ -1,5 +1,5 @@
 // Tells steady running from trials.
-import ./counters { Stretch }
+import ./counters { Counter, Speed, Stretch, cloth_in }
 import ./periods { Minute, Period, Timeline }
 
 // Weaving with nothing but brief stops in it, such as for a broken thread.
@@ -12,6 +12,11 @@ pub fn Run.end(self) -> Minute { @stretches[@stretches.size - 1].period.end }
 // The run's length without its stops.
 pub spec fn Run.running_minutes(self) -> Int {
   @stretches.sum(stretch => stretch.period.end - stretch.period.start)
+}
+
+// In hundredths of a minute at full speed.
+pub spec fn Run.cloth(self) -> Int {
+  @stretches.sum(stretch => (stretch.period.end - stretch.period.start) * stretch.pace)
 }
 
 pub spec fn Run.is_unbroken(self, crew: Timeline, closures: Timeline, max_stop: Int) -> Bool {
@@ -27,6 +32,35 @@ spec fn is_brief(start: Int, end: Int, crew: Timeline, closures: Timeline, max_s
     and stop.count(minute => not closures.has(minute)) <= max_stop
 }
 
+// The counter rose wherever the run has the loom weaving, and by this many minutes' cloth in all.
+pub spec fn Run.is_counted(self, counter: Counter, speed: Speed, minutes: Int) -> Bool {
+  counter.picks_around(@start(), @end()) >= minutes * speed and every stretch in @stretches {
+    every minute in stretch.period.start..stretch.period.end { counter.rose_around(minute) }
+  }
+}
+
+// An unbroken run's stretches are in order, so all of its cloth is between its ends.
+pub proof fn cloth_is_between_ends(run: Run, crew: Timeline, closures: Timeline, max_stop: Int) {
+  require run.is_unbroken(crew, closures, max_stop)
+  claim run.start() <= run.end()
+  claim every period: Period {
+    if period.start <= run.start() and run.end() <= period.end {
+      cloth_in(run.stretches, period) == run.cloth()
+    }
+  }
+
+  prove every i in 1..run.stretches.size {
+    run.stretches[i - 1].period.end <= run.stretches[i].period.start
+  }
+
+  prove every i in 0..run.stretches.size { run.start() <= run.stretches[i].period.start }
+  prove every i in 0..run.stretches.size {
+    run.stretches[run.stretches.size - 1 - i].period.end <= run.end()
+  }
+
+  prove every i in 0..run.stretches.size { run.stretches[i].period.end <= run.end() }
+}
+
 // The stretches are in order, and don't overlap.
 pub fn split(stretches: [Stretch], crew: Timeline, closures: Timeline, max_stop: Int) -> List<Run> {
   claim every run in result { run.is_unbroken(crew, closures, max_stop) }
@@ -34,8 +68,21 @@ pub fn split(stretches: [Stretch], crew: Timeline, closures: Timeline, max_stop:
     every stretch in run.stretches { stretches.has(stretch) }
   }
 
+  // No stretch counts twice.
+  claim every run in result {
+    every period: Period {
+      cloth_in(run.stretches, period) <= cloth_in(stretches, period)
+    }
+  }
+
   var runs = List<Run>()
-  for stretch in stretches {
+  for at, stretch in stretches {
+    invariant every run in runs {
+      every period: Period {
+        cloth_in(run.stretches, period) <= cloth_in(stretches[..at], period)
+      }
+    }
+
     if runs.last() is some(run) {
       stop = Period { start: run.end(), end: stretch.period.start }
       if is_brief_stop(stop, crew, closures, max_stop) {
@@ -71,6 +118,7 @@ pub fn Run.until_steady(self, steady: Int) -> Run? {
   claim (result is none) == (@stretches.sum(stretch => cloth(stretch)) < steady * 100)
   claim if result is some(part) {
     part.running_minutes() >= steady
+      and part.cloth() >= steady * 100
       and part.stretches.size <= @stretches.size
       and part.stretches == @stretches[..part.stretches.size]
   }
