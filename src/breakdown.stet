@@ -27,9 +27,7 @@ pub fn Breakdown.new(
   closures: Timeline,
 ) -> Breakdown {
   claim result.span == span
-  claim result.trial == trial_minutes(span.start, span.end, running)
-  claim result.work == work_minutes(span.start, span.end, running, crew)
-  claim result.closed == closed_minutes(span.start, span.end, running, crew, closures)
+  claim result.is_count_of(running, crew, closures)
 
   var work = 0, waiting = 0, trial = 0, closed = 0, now = span.start
   while now < span.end {
@@ -56,6 +54,17 @@ pub fn Breakdown.new(
   }
 
   Breakdown { span, work, waiting, trial, closed }
+}
+
+pub spec fn Breakdown.is_count_of(
+  self,
+  running: Timeline,
+  crew: Timeline,
+  closures: Timeline,
+) -> Bool {
+  @trial == trial_minutes(@span.start, @span.end, running)
+    and @work == work_minutes(@span.start, @span.end, running, crew)
+    and @closed == closed_minutes(@span.start, @span.end, running, crew, closures)
 }
 
 spec fn trial_minutes(start: Int, end: Int, running: Timeline) -> Int {

@@ -60,14 +60,47 @@ spec fn Measured.ends_approved(self, loom: Loom, change: Change) -> Bool {
   }
 }
 
+// The minutes come from this loom's counter and crew, and the mill's closures.
+spec fn Measured.has_own_minutes(self, loom: Loom, change: Change, closures: Timeline) -> Bool {
+  running =
+    loom.counter.running(@minutes.span, change.new_style.speed, change.top_speed(), closures)
+  @minutes.is_count_of(running, loom.crew, closures)
+}
+
+// A closed minute is only charged to a change if the crew was there or the counter rose.
+spec fn Measured.spares_closed_time(self, loom: Loom, closures: Timeline) -> Bool {
+  @minutes.work + @minutes.waiting + @minutes.trial
+    <= range_list(@minutes.span.start, @minutes.span.end).count(minute => {
+      not closures.has(minute) or loom.crew.has(minute) or loom.counter.rose_around(minute)
+    })
+}
+
 spec fn Changeover.is_true_to(self, loom: Loom, closures: Timeline, rules: Rules) -> Bool {
   @loom == loom.name
     and loom.changes.has(@change)
     and if @outcome is :measured(found) {
-      found.ends_steady(loom, @change, closures, rules) and found.ends_approved(loom, @change)
+      found.ends_steady(loom, @change, closures, rules)
+        and found.ends_approved(loom, @change)
+        and found.has_own_minutes(loom, @change, closures)
+        and found.spares_closed_time(loom, closures)
     } else {
       true
     }
+}
+
+// No two changeovers of a loom share a minute.
+spec fn are_apart(changeovers: [Changeover]) -> Bool {
+  every j in 0..changeovers.size {
+    every i in 0..j {
+      if changeovers[i].loom == changeovers[j].loom and changeovers[j].outcome is :measured(later) {
+        changeovers[i].is_over_by(later.minutes.span.start)
+      }
+    }
+  }
+}
+
+spec fn Changeover.is_over_by(self, minute: Int) -> Bool {
+  if @outcome is :measured(found) { found.minutes.span.end <= minute } else { true }
 }
 
 pub fn rebuild(mill: Mill, rules: Rules) -> List<Changeover> {
@@ -76,20 +109,42 @@ pub fn rebuild(mill: Mill, rules: Rules) -> List<Changeover> {
     any loom in mill.looms { changeover.is_true_to(loom, mill.closures, rules) }
   }
 
+  claim if mill.has_distinct_names() { are_apart(result) }
+
   var found = List<Changeover>()
-  for loom in mill.looms { found.append(rebuild_loom(loom, mill.closures, rules)) }
+  for at, loom in mill.looms {
+    invariant every changeover in found {
+      any i in 0..at { changeover.loom == mill.looms[i].name }
+    }
+
+    invariant if mill.has_distinct_names() { are_apart(found) }
+
+    found.append(rebuild_loom(loom, mill.closures, rules))
+  }
+
   found
 }
 
 fn rebuild_loom(loom: Loom, closures: Timeline, rules: Rules) -> List<Changeover> {
   claim result.map(changeover => changeover.change) == loom.changes
   claim every changeover in result { changeover.is_true_to(loom, closures, rules) }
+  claim are_apart(result)
+
+  prove every j in 0..loom.changes.size {
+    every i in 0..j { loom.changes[i].at < loom.changes[j].at }
+  }
 
   // Each search begins where the last changeover ended, so no two of them share a minute. What the
   // loom wove when its logs begin is taken as approved.
   var found = List<Changeover>(), since = all_time.start
   var approved_style = loom.changes.first()?.old_style
   for at, change in loom.changes {
+    invariant are_apart(found)
+    invariant every changeover in found { changeover.is_over_by(since) }
+    invariant every i in at..loom.changes.size {
+      loom.changes[i].new_style == loom.changes[i].old_style or since <= loom.changes[i].at
+    }
+
     if change.new_style == change.old_style {
       found.push(Changeover { loom: loom.name, change, outcome: :left_out(:same_style) })
       continue
@@ -125,6 +180,8 @@ fn last_good_cloth(
   closures: Timeline,
   rules: Rules,
 ) -> Minute {
+  claim if succeeds { window.start <= result }
+
   if loom.counter.is_empty() { fail Reason.no_readings }
 
   speed = change.old_style.speed
@@ -167,6 +224,14 @@ fn measure(
 ) -> Measured {
   claim if succeeds {
     result.ends_steady(loom, change, closures, rules) and result.ends_approved(loom, change)
+  }
+
+  claim if succeeds {
+    result.has_own_minutes(loom, change, closures) and result.spares_closed_time(loom, closures)
+  }
+
+  claim if succeeds {
+    result.minutes.span.start == window.start and result.minutes.span.end <= window.end
   }
 
   speed = change.new_style.speed
@@ -238,6 +303,10 @@ fn runs_during(
   closures: Timeline,
   rules: Rules,
 ) -> List<Run> {
+  claim every run in result {
+    every stretch in run.stretches { time.has(stretch.period.start) }
+  }
+
   time.periods.flat_map(period => {
     runs.split(loom.counter.stretches(period, speed, closures), loom.crew, closures, rules.max_stop)
   })

@@ -17,12 +17,18 @@ pub fn Change.top_speed(self) -> Speed { max(@old_style.speed, @new_style.speed)
 pub data Loom {
   name: Text,
   counter: Counter,
-  changes: List<Change>,          // in order of time
+  changes: List<Change>,
   verdicts: Map<Text, Verdicts>,  // by the style's name
   crew: Timeline,                 // the visits, without their pauses
-}
+} where every i in 1..changes.size { changes[i - 1].at < changes[i].at }
 
 pub data Mill { looms: List<Loom>, closures: Timeline }
+
+pub spec fn Mill.has_distinct_names(self) -> Bool {
+  every j in 0..@looms.size {
+    every i in 0..j { @looms[i].name != @looms[j].name }
+  }
+}
 
 pub fn Loom.verdicts_on(self, style: Style) -> Verdicts {
   @verdicts.get(style.name) else Verdicts {}
