@@ -105,6 +105,11 @@ spec fn Changeover.is_over_by(self, minute: Int) -> Bool {
 
 pub fn rebuild(mill: Mill, rules: Rules) -> List<Changeover> {
   claim result.size == mill.looms.sum(loom => loom.changes.size)
+
+  // Each change comes out once, under its own loom's name.
+  claim result.map(changeover => (changeover.loom, changeover.change))
+    == mill.looms.flat_map(loom => loom.changes.map(change => (loom.name, change)))
+
   claim every changeover in result {
     any loom in mill.looms { changeover.is_true_to(loom, mill.closures, rules) }
   }
@@ -113,6 +118,9 @@ pub fn rebuild(mill: Mill, rules: Rules) -> List<Changeover> {
 
   var found = List<Changeover>()
   for at, loom in mill.looms {
+    invariant found.map(changeover => (changeover.loom, changeover.change))
+      == mill.looms[..at].flat_map(each => each.changes.map(change => (each.name, change)))
+
     invariant every changeover in found {
       any i in 0..at { changeover.loom == mill.looms[i].name }
     }
@@ -127,6 +135,9 @@ pub fn rebuild(mill: Mill, rules: Rules) -> List<Changeover> {
 
 fn rebuild_loom(loom: Loom, closures: Timeline, rules: Rules) -> List<Changeover> {
   claim result.map(changeover => changeover.change) == loom.changes
+  claim result.map(changeover => (changeover.loom, changeover.change))
+    == loom.changes.map(change => (loom.name, change))
+
   claim every changeover in result { changeover.is_true_to(loom, closures, rules) }
   claim are_apart(result)
 

@@ -109,6 +109,16 @@ fn period_in(row: Row) -> Period {
 // Puts the rows in order of time. Two that differ at the same time have no order, so they're
 // refused.
 fn LoomLog.put_in_order(edit self) {
+  // Only repeats are dropped.
+  claim every change: Change {
+    @changes.any(logged => logged.change == change)
+      == (old @changes).any(logged => logged.change == change)
+  }
+
+  claim if succeeds {
+    every i in 1..@changes.size { @changes[i - 1].change.at < @changes[i].change.at }
+  }
+
   @readings.sort_by(reading => reading.at)
   for i in 1..@readings.size {
     (earlier, later) = (@readings[i - 1], @readings[i])
