@@ -23,14 +23,24 @@ pub fn kind_of(change: Change) -> Parts {
 
 // Every set that isn't empty, with the smaller ones first.
 pub fn all_sets() -> List<Parts> {
-  var sets = List<Parts>()
-  for bits in 1..16 {
-    sets.push(Parts {
-      base: (bits & 1) != 0,
-      yarn: (bits & 2) != 0,
-      width: (bits & 4) != 0,
-      pattern: (bits & 8) != 0,
-    })
+  claim every parts: Parts { result.has(parts) == (parts.count() > 0) }
+
+  sets = List.filled_by(15, at => {
+    bits = at + 1
+    Parts {
+      base: bits % 2 == 1,
+      yarn: bits / 2 % 2 == 1,
+      width: bits / 4 % 2 == 1,
+      pattern: bits / 8 == 1,
+    }
+  })
+
+  prove every parts: Parts {
+    if parts.count() > 0 {
+      sets[
+        Int(parts.base) + 2 * Int(parts.yarn) + 4 * Int(parts.width) + 8 * Int(parts.pattern) - 1
+      ] == parts
+    }
   }
 
   sets.sorted_by(parts => parts.list().size)
@@ -47,7 +57,24 @@ pub fn Parts.has(self, part: Part) -> Bool {
 
 pub fn Parts.list(self) -> List<Part> { Part.all.filter(part => @has(part)) }
 
-pub fn Parts.includes(self, other: Parts) -> Bool { other.list().all(part => @has(part)) }
+pub spec fn Parts.count(self) -> Int { Int(@base) + Int(@yarn) + Int(@width) + Int(@pattern) }
+
+pub spec fn Parts.without(self, other: Parts) -> Parts {
+  Parts {
+    base: @base and not other.base,
+    yarn: @yarn and not other.yarn,
+    width: @width and not other.width,
+    pattern: @pattern and not other.pattern,
+  }
+}
+
+pub fn Parts.includes(self, other: Parts) -> Bool {
+  claim result == (other.without(self).count() == 0)
+
+  prove other.list().has(:base) == other.base and other.list().has(:yarn) == other.yarn
+  prove other.list().has(:width) == other.width and other.list().has(:pattern) == other.pattern
+  other.list().all(part => @has(part))
+}
 
 pub fn Parts.names(self) -> Text { @list().map(part => part.name).join(" + ") }
 

@@ -3,7 +3,7 @@ import ./breakdown { Breakdown }
 import ./changeovers { Changeover }
 import ./fit { Estimate, Fit, Minutes, Sample }
 import ./kinds { Part, Parts, kind_of }
-import ./separability { finest_groups, has_all_occurred, keeps_together }
+import ./separability { finest_groups, has_all_occurred, keeps_together, stands_alone }
 
 // With this many changeovers, a kind is planned by its own average. Two changes can share work, or
 // get in each other's way, which a sum of costs doesn't show.
@@ -63,7 +63,41 @@ pub fn Plan.new(samples: [Sample]) -> Plan {
   claim every cost in result.costs { is_founded(cost.parts, samples) }
   claim every row in result.rows { row.allowance is :unknown or is_founded(row.kind, samples) }
 
+  // Every change that was measured has a cost. By the first claim, it shares that with any change
+  // that only occurred together with it.
+  claim every sample in samples {
+    every part: Part {
+      if sample.kind.has(part) {
+        any cost in result.costs { cost.parts.has(part) }
+      }
+    }
+  }
+
+  // Nor are changes lumped with others, where the samples show what they add.
+  claim every parts: Parts {
+    if stands_alone(parts, samples.map(sample => sample.kind)) {
+      any cost in result.costs { cost.parts == parts }
+    }
+  }
+
+  // Every kind has a row, and one that was measured has an allowance.
+  claim every kind: Parts {
+    if kind.base {
+      any row in result.rows { row.kind == kind }
+    }
+  }
+
+  claim every row in result.rows {
+    if row.allowance is :unknown {
+      every sample in samples { sample.kind != row.kind }
+    }
+  }
+
   fit = Fit(samples)
+  prove every parts: Parts {
+    if stands_alone(parts, samples.map(sample => sample.kind)) { stands_alone(parts, fit.seen) }
+  }
+
   proof founded_on_samples(fit, samples)
   Plan {
     costs: finest_groups(fit.seen).map(parts => cost_of(parts, fit, samples)),

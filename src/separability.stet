@@ -41,6 +41,7 @@ pub fn is_determined(parts: Parts, seen: [Parts]) -> Bool {
   claim if result { keeps_together(parts, seen) }
   claim if result { has_all_occurred(parts, seen) }
   claim if seen.has(parts) { result }
+  claim result == is_beyond_doubt(parts, seen)
 
   proof doubts_if_split(parts, seen)
   proof doubts_if_unseen(parts, seen)
@@ -74,8 +75,139 @@ pub fn finest_groups(seen: [Parts]) -> List<Parts> {
     keeps_together(group, seen) and has_all_occurred(group, seen)
   }
 
+  claim every kind in seen {
+    every part: Part {
+      if kind.has(part) {
+        any group in result { group.has(part) }
+      }
+    }
+  }
+
+  claim every parts: Parts {
+    if stands_alone(parts, seen) { result.has(parts) }
+  }
+
   determined = kinds.all_sets().filter(parts => is_determined(parts, seen))
-  determined.filter(parts => not determined.any(other => other != parts and parts.includes(other)))
+  prove every parts: Parts {
+    determined.has(parts) == (parts.count() > 0 and is_beyond_doubt(parts, seen))
+  }
+
+  finest = determined.filter(
+    parts => not determined.any(other => other != parts and parts.includes(other))
+  )
+  prove every parts: Parts {
+    if is_finest(parts, seen) { finest.has(parts) }
+  }
+
+  prove every kind in seen {
+    every part: Part {
+      if kind.has(part) {
+        any group: Parts { is_finest(group, seen) and group.has(part) }
+      }
+    }
+  } by {
+    each_part_has_a_group(kind, seen)
+  }
+
+  prove every parts: Parts {
+    if stands_alone(parts, seen) { is_finest(parts, seen) }
+  } by {
+    finest_if_alone(parts, seen)
+  }
+
+  finest
+}
+
+// These parts only ever occurred together, and two kinds were seen that differ in nothing else.
+pub spec fn stands_alone(parts: Parts, seen: [Parts]) -> Bool {
+  parts.count() > 0
+    and (every kind in seen {
+      parts.without(kind).count() == 0 or kind.without(parts) == kind
+    })
+    and any kind in seen {
+      parts.without(kind).count() == 0 and seen.has(kind.without(parts))
+    }
+}
+
+spec fn is_finest(parts: Parts, seen: [Parts]) -> Bool {
+  parts.count() > 0 and is_beyond_doubt(parts, seen) and every other: Parts {
+    not (is_smaller(other, parts) and is_beyond_doubt(other, seen))
+  }
+}
+
+spec fn is_smaller(some_parts: Parts, parts: Parts) -> Bool {
+  0 < some_parts.count() < parts.count() and some_parts.without(parts).count() == 0
+}
+
+// If a smaller set's cost is determined, so is that of the rest, and each part is in one of the
+// two.
+proof fn each_part_has_a_group(parts: Parts, seen: [Parts]) {
+  require is_beyond_doubt(parts, seen)
+  claim every part: Part {
+    if parts.has(part) {
+      any group: Parts { is_finest(group, seen) and group.has(part) }
+    }
+  }
+
+  decreases parts.count()
+
+  prove every other: Parts {
+    if is_smaller(other, parts) and is_beyond_doubt(other, seen) {
+      every part: Part {
+        if parts.has(part) {
+          any group: Parts { is_finest(group, seen) and group.has(part) }
+        }
+      }
+    }
+  } by {
+    rest_is_determined(parts, other, seen)
+    each_part_has_a_group(other, seen)
+    each_part_has_a_group(parts.without(other), seen)
+  }
+}
+
+proof fn rest_is_determined(parts: Parts, taken: Parts, seen: [Parts]) {
+  require is_beyond_doubt(parts, seen),
+    is_beyond_doubt(taken, seen),
+    taken.without(parts).count() == 0
+  claim is_beyond_doubt(parts.without(taken), seen)
+}
+
+proof fn finest_if_alone(parts: Parts, seen: [Parts]) {
+  require stands_alone(parts, seen)
+  claim is_finest(parts, seen)
+
+  prove every kind in seen {
+    if parts.without(kind).count() == 0 and seen.has(kind.without(parts)) {
+      is_beyond_doubt(parts, seen)
+    }
+  } by {
+    rest_is_determined(kind, kind.without(parts), seen)
+  }
+
+  prove every other: Parts {
+    if is_smaller(other, parts) { not is_beyond_doubt(other, seen) }
+  } by {
+    doubts_if_split(other, seen)
+    prove not keeps_together(other, seen) by {
+      a = first_of(other)
+      b = first_of(parts.without(other))
+      prove every kind in seen { kind.has(a) == kind.has(b) }
+      prove other.has(a) != other.has(b)
+    }
+  }
+}
+
+spec fn first_of(parts: Parts) -> Part {
+  if parts.base {
+    :base
+  } else if parts.yarn {
+    :yarn
+  } else if parts.width {
+    :width
+  } else {
+    :pattern
+  }
 }
 
 spec fn is_beyond_doubt(parts: Parts, seen: [Parts]) -> Bool {
