@@ -24,9 +24,26 @@ pub data Row { kind: Parts, totals: List<Int>, allowance: Allowance }
 pub data Plan { costs: List<Cost>, rows: List<Row> }
 
 pub fn samples_of(changeovers: [Changeover]) -> List<Sample> {
+  claim result.size == changeovers.count(changeover => changeover.outcome is :measured(_))
+  claim every sample in result {
+    any changeover in changeovers { is_sample_of(sample, changeover) }
+  }
+
+  claim every changeover in changeovers {
+    changeover.outcome is :left_out(_) or any sample in result { is_sample_of(sample, changeover) }
+  }
+
   changeovers.filter_map(changeover => {
     Sample { kind: kind_of(changeover.change), minutes: open_minutes(try changeover.minutes()) }
   })
+}
+
+spec fn is_sample_of(sample: Sample, changeover: Changeover) -> Bool {
+  :measured(found) = changeover.outcome else return false
+  sample.kind == kind_of(changeover.change)
+    and sample.minutes.work == found.minutes.work
+    and sample.minutes.waiting == found.minutes.waiting
+    and sample.minutes.trial == found.minutes.trial
 }
 
 fn open_minutes(minutes: Breakdown) -> Minutes {
