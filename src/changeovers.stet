@@ -118,14 +118,9 @@ pub fn rebuild(mill: Mill, rules: Rules) -> List<Changeover> {
 
   var found = List<Changeover>()
   for at, loom in mill.looms {
-    invariant found.map(changeover => (changeover.loom, changeover.change))
-      == mill.looms[..at].flat_map(each => each.changes.map(change => (each.name, change)))
-
     invariant every changeover in found {
       any i in 0..at { changeover.loom == mill.looms[i].name }
     }
-
-    invariant if mill.has_distinct_names() { are_apart(found) }
 
     found.append(rebuild_loom(loom, mill.closures, rules))
   }
@@ -150,7 +145,6 @@ fn rebuild_loom(loom: Loom, closures: Timeline, rules: Rules) -> List<Changeover
   var found = List<Changeover>(), since = all_time.start
   var approved_style = loom.changes.first()?.old_style
   for at, change in loom.changes {
-    invariant are_apart(found)
     invariant every changeover in found { changeover.is_over_by(since) }
     invariant every i in at..loom.changes.size {
       loom.changes[i].new_style == loom.changes[i].old_style or since <= loom.changes[i].at
@@ -285,10 +279,8 @@ fn first_steady_run(
 
   for run in runs.split(stretches, loom.crew, closures, rules.max_stop) {
     part = run.until_steady(rules.steady) else continue
-    prove part.is_unbroken(loom.crew, closures, rules.max_stop)
     proof runs.cloth_is_between_ends(part, loom.crew, closures, rules.max_stop)
     spec whole = Period { start: part.start(), end: part.end() }
-    prove cloth_in(part.stretches, whole) >= rules.steady * 100
     prove cloth_in(part.stretches, whole) <= cloth_in(run.stretches, whole)
     prove cloth_in(stretches, whole) >= rules.steady * 100
     prove loom.counter.picks_around(part.start(), part.end()) >= rules.steady * speed

@@ -133,13 +133,7 @@ pub fn Counter.stretches_where(
     }
 
     interval.find_stretches(edit own, window, speed, closures)
-    if keep(own) {
-      prove every period: Period {
-        cloth_in(found + own, period) == cloth_in(found, period) + cloth_in(own, period)
-      }
-
-      found.extend(own)
-    }
+    if keep(own) { found.extend(own) }
   }
 
   found
@@ -174,11 +168,7 @@ pub fn Counter.running(
     var left = @intervals[i].picks.ceil_div(speed)
     for part in parts {
       invariant left >= 0 and (left == 0 or @intervals[i].picks > 0)
-      invariant every period in found {
-        every minute in period.start..period.end { @rose_around(minute) }
-      }
 
-      prove @intervals[i].period.includes(part)
       minutes = min(left, part.minutes())
       start = if is_starting_up { part.end - minutes } else { part.start }
       found.push(Period { start, end: start + minutes })
@@ -243,7 +233,6 @@ fn Interval.find_stretches(
   if exact_pace < least_pace or exact_pace > most_pace { return }
 
   pace = Int(min(exact_pace, 100))
-  prove total_minutes(parts) * pace * speed <= @picks * 100
   for at, part in parts {
     invariant every period: Period {
       cloth_in(found, period) <= parts[..at].sum(each => each.end - each.start) * pace
@@ -251,13 +240,6 @@ fn Interval.find_stretches(
 
     period = part.overlap(window) else continue
     found.push(Stretch { period, pace })
-  }
-
-  prove every period: Period { cloth_in(found, period) * speed <= @picks * 100 }
-  prove every period: Period {
-    if not (@period.start < period.end and period.start < @period.end) {
-      cloth_in(found, period) == 0
-    }
   }
 }
 

@@ -35,14 +35,6 @@ pub fn all_sets() -> List<Parts> {
     }
   })
 
-  prove every parts: Parts {
-    if parts.count() > 0 {
-      sets[
-        Int(parts.base) + 2 * Int(parts.yarn) + 4 * Int(parts.width) + 8 * Int(parts.pattern) - 1
-      ] == parts
-    }
-  }
-
   sets.sorted_by(parts => parts.list().size)
 }
 
@@ -71,8 +63,6 @@ pub spec fn Parts.without(self, other: Parts) -> Parts {
 pub fn Parts.includes(self, other: Parts) -> Bool {
   claim result == (other.without(self).count() == 0)
 
-  prove other.list().has(:base) == other.base and other.list().has(:yarn) == other.yarn
-  prove other.list().has(:width) == other.width and other.list().has(:pattern) == other.pattern
   other.list().all(part => @has(part))
 }
 

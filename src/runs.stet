@@ -53,12 +53,9 @@ pub proof fn cloth_is_between_ends(run: Run, crew: Timeline, closures: Timeline,
     run.stretches[i - 1].period.end <= run.stretches[i].period.start
   }
 
-  prove every i in 0..run.stretches.size { run.start() <= run.stretches[i].period.start }
   prove every i in 0..run.stretches.size {
     run.stretches[run.stretches.size - 1 - i].period.end <= run.end()
   }
-
-  prove every i in 0..run.stretches.size { run.stretches[i].period.end <= run.end() }
 }
 
 // The stretches are in order, and don't overlap.

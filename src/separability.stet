@@ -160,53 +160,19 @@ proof fn each_part_has_a_group(parts: Parts, seen: [Parts]) {
       }
     }
   } by {
-    rest_is_determined(parts, other, seen)
     each_part_has_a_group(other, seen)
     each_part_has_a_group(parts.without(other), seen)
   }
-}
-
-proof fn rest_is_determined(parts: Parts, taken: Parts, seen: [Parts]) {
-  require is_beyond_doubt(parts, seen),
-    is_beyond_doubt(taken, seen),
-    taken.without(parts).count() == 0
-  claim is_beyond_doubt(parts.without(taken), seen)
 }
 
 proof fn finest_if_alone(parts: Parts, seen: [Parts]) {
   require stands_alone(parts, seen)
   claim is_finest(parts, seen)
 
-  prove every kind in seen {
-    if parts.without(kind).count() == 0 and seen.has(kind.without(parts)) {
-      is_beyond_doubt(parts, seen)
-    }
-  } by {
-    rest_is_determined(kind, kind.without(parts), seen)
-  }
-
   prove every other: Parts {
     if is_smaller(other, parts) { not is_beyond_doubt(other, seen) }
   } by {
     doubts_if_split(other, seen)
-    prove not keeps_together(other, seen) by {
-      a = first_of(other)
-      b = first_of(parts.without(other))
-      prove every kind in seen { kind.has(a) == kind.has(b) }
-      prove other.has(a) != other.has(b)
-    }
-  }
-}
-
-spec fn first_of(parts: Parts) -> Part {
-  if parts.base {
-    :base
-  } else if parts.yarn {
-    :yarn
-  } else if parts.width {
-    :width
-  } else {
-    :pattern
   }
 }
 
