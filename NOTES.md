@@ -1,7 +1,7 @@
 # Notes
 
 ## Open questions
-None.
+- Can a loom go to a style that's over twice as fast, or should rule 5 outweigh overtime there? Where a closure falls between two readings, picks that are more than twice what a style would weave in the open part are read as its overtime. A counter fault looks the same, and so does the trial of a much faster new style whose change was logged late. So in those two cases a closure can still change a changeover's minutes, or whether it's measured. Reading the counters at closing and at opening avoids it.
 
 ## Rules that must always hold
 1. A short trial run never ends a changeover.
@@ -24,7 +24,7 @@ None.
 - If the crew was there, and the loom lost more than `--max-stop` minutes between two readings, that time is no part of the new style's steady run. The minutes on both sides of a closure are judged together, and only those in which the cloth stood approved.
 - Trial minutes are the picks divided by the new style's speed, rounded up for each pair of readings. They fall in closed time only if the mill was closed all the time between the two, or the picks are more than twice what the faster of the two styles would weave in the open part.
 - A rejection stands until the next approval, and outweighs one in the same minute. It ends a run of either style, however soon the cloth is approved again. Once a run is steady, a rejection doesn't reopen its changeover.
-- The old style needs a steady good run before the change's logged time. Later short runs that begin before that time are good cloth too, until the crew attends a stop.
+- The old style needs a good run that's steady by the minute of the change's logged time, with the cloth between two readings spread evenly. Later short runs that begin before that time are good cloth too, until the crew attends a stop.
 - A loom's first style is taken as approved. After a change that was left out, its new style needs an approval from the logged time on.
 - A change to the same style is left out. So is one made without stopping the loom, since the counter can't show when it began.
 - Work is the loom's minutes, and not each person's.
