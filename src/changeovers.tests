@@ -161,6 +161,11 @@ test "a closure between two readings doesn't hide an adjustment" {
   expect story.spans() == "90-270"
 }
 
+test "an earlier order of the new style doesn't leave a change out" {
+  expect Story { ..simple, approvals: [(-40_000, "B"), (-20_000, "A"), (200, "B")] }.spans()
+    == "100-300"
+}
+
 type Step = Int where 1 <= it <= 30
 type Short = Int where 1 <= it <= 59
 
