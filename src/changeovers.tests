@@ -1,5 +1,6 @@
 import random
 import ./counters { Reading }
+import ./histories { History, draw_history, other_style }
 import ./made_up { Logs, draw_logs }
 import ./model
 
@@ -202,4 +203,36 @@ test "agrees with a model that goes minute by minute" (seed: u32) {
   })
 
   expect found == model.answers(logs, rules)
+}
+
+// Each changeover's span, or none if it was left out.
+fn spans_in(logs: Logs) -> List<Period?> {
+  rebuild(logs.mill(), usual).map(changeover => changeover.minutes()?.span)
+}
+
+fn true_spans(history: History) -> List<Period?> {
+  history.changeovers.map(truth => some(truth.span))
+}
+
+test "verdicts on other styles don't matter once the style on the loom is approved again" (
+  seed: u32,
+) {
+  var rng = random.new(seed)
+  var history = draw_history(edit rng)
+  for index, truth in copy history.changeovers {
+    name = history.logs.changes[index].1
+    since = if index == 0 { -1000 } else { truth.order.start }
+    approval = truth.order.end - 1 - rng.below(truth.order.end - since - 1)
+    history.logs.approvals.push((approval, name))
+    for _ in 0..3 {
+      verdict = (since + rng.below(approval - since), other_style(edit rng, name))
+      if rng.below(2) == 0 {
+        history.logs.approvals.push(verdict)
+      } else {
+        history.logs.rejections.push(verdict)
+      }
+    }
+  }
+
+  expect spans_in(history.logs) == true_spans(history)
 }

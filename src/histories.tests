@@ -1,0 +1,63 @@
+// Orders at one loom whose true changeovers are known, since the logs are written from them.
+import random { Rng }
+import ./counters { Reading }
+import ./helpers { period }
+import ./made_up { Logs, style }
+import ./periods { Period }
+
+// `order` is when the old style ran with approval, and `span` is the changeover that followed.
+pub data Truth { order: Period, span: Period }
+
+pub data History { logs: Logs, changeovers: List<Truth> }
+
+pub fn other_style(edit rng: Rng, name: Str) -> Text {
+  names: List<Text> = ["A", "B", "Twill", "Wide", "Slow"]
+  others = names.filter(other => other != name)
+  others[rng.below(others.size)]
+}
+
+// Four changes, each logged as the loom stops. The counter is read every minute.
+pub fn draw_history(edit rng: Rng) -> History {
+  var logs = Logs {}, changeovers = List<Truth>(), name: Text = "A", order_start = 0
+  var picks = List<Int>()  // what the loom wove in each minute so far
+  for _ in 0..4 {
+    picks.grow_by(60 + rng.below(120), style(name).speed)
+    stop = picks.size
+    next = other_style(edit rng, name)
+    logs.changes.push((stop, name, next))
+    set_up(edit rng, edit logs, edit picks, next)
+    changeovers.push(Truth { order: period(order_start, stop), span: period(stop, picks.size) })
+    (name, order_start) = (next, picks.size)
+  }
+
+  picks.grow_by(61, style(name).speed)
+  var count = 0
+  for at, woven in picks {
+    logs.readings.push(Reading { at, count })
+    count += woven
+  }
+
+  History { logs, changeovers }
+}
+
+// Waiting, work and short trials, until the style is approved with the loom standing or running.
+fn set_up(edit rng: Rng, edit logs: Logs, edit picks: List<Int>, name: Str) {
+  picks.grow_by(rng.below(30), 0)
+  visit(edit rng, edit logs, edit picks)
+  for _ in 0..rng.below(3) {
+    picks.grow_by(1 + rng.below(59), style(name).speed)
+    if rng.below(2) == 0 { logs.rejections.push((picks.size, name)) }
+    visit(edit rng, edit logs, edit picks)
+  }
+
+  is_running = rng.below(2) == 0
+  if is_running { picks.grow_by(rng.below(60), style(name).speed) }
+  logs.approvals.push((picks.size, name))
+  if not is_running { picks.grow_by(rng.below(30), 0) }
+}
+
+fn visit(edit rng: Rng, edit logs: Logs, edit picks: List<Int>) {
+  start = picks.size
+  picks.grow_by(1 + rng.below(40), 0)
+  logs.visits.push((start, picks.size))
+}
