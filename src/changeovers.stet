@@ -205,8 +205,10 @@ fn last_good_cloth(
     end = run.end()
   }
 
-  // Either of these would give a span that has little to do with the change.
-  if loom.verdicts_on(change.new_style).has_any_in(Period { start: window.start, end }) {
+  // Either of these would give a span that has little to do with the change. A verdict on the new
+  // style from before the old one was last approved is about an earlier order.
+  old_seen = verdicts.last_approval_in(Period { start: window.start, end }) else window.start
+  if loom.verdicts_on(change.new_style).has_any_in(Period { start: old_seen, end }) {
     fail Reason.no_stop
   }
 

@@ -55,10 +55,15 @@ fn last_good_cloth(
   }
 
   end = found else fail Reason.no_old_cloth
-  verdicts = logs.approvals + logs.rejections
-  if verdicts.any(((minute, name)) => name == to and window.0 <= minute < end) {
-    fail Reason.no_stop
+  var is_new_on_loom = false
+  for minute in window.0..end {
+    if logs.approvals.has((minute, from)) { is_new_on_loom = false }
+    if logs.approvals.has((minute, to)) or logs.rejections.has((minute, to)) {
+      is_new_on_loom = true
+    }
   }
+
+  if is_new_on_loom { fail Reason.no_stop }
 
   later = runs(logs, from, List.filled_by(at, minute => minute >= end), rules)
   if later.any(run => run.steady_at is not none) { fail Reason.ran_rejected }

@@ -27,6 +27,10 @@ pub fn Verdicts.has_any_in(self, window: Period) -> Bool {
   @approvals.any(at => window.has(at)) or @rejections.any(at => window.has(at))
 }
 
+pub fn Verdicts.last_approval_in(self, window: Period) -> Minute? {
+  @approvals.filter(at => window.has(at)).max()
+}
+
 fn Verdicts.until_rejected(self, window: Period) -> Period {
   claim result.start == window.start and result.end <= window.end
   claim result.end == window.end or @rejections.has(result.end)
