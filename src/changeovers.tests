@@ -167,6 +167,14 @@ test "an earlier order of the new style doesn't leave a change out" {
     == "100-300"
 }
 
+test "a change may be logged after the approval, while the new style runs" {
+  story = Story { weaving: [(0, 100), (200, 1000)], visits: [(100, 200)], approvals: [(215, "B")] }
+
+  expect Story { ..story, changes: [(each(260, 274), "A", "B")] }.spans() == "100-215"
+  expect Story { ..story, changes: [(275, "A", "B")] }.spans() == "no_stop"
+  expect Story { ..simple, changes: [(310, "A", "B")] }.spans() == "100-300"
+}
+
 type Step = Int where 1 <= it <= 30
 type Short = Int where 1 <= it <= 59
 
