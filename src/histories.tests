@@ -40,6 +40,15 @@ pub fn draw_history(edit rng: Rng) -> History {
   History { logs, changeovers }
 }
 
+// Logs each change at any time from when the old style is steady until the new one is.
+pub fn History.log_at_any_time(edit self, edit rng: Rng) {
+  for index, truth in @changeovers {
+    (earliest, latest) = (truth.order.start + 60, truth.span.end + 59)
+    @logs.changes[index].0 =
+      (earliest - 20 + rng.below(latest - earliest + 40)).clamp(earliest, latest)
+  }
+}
+
 // Waiting, work and short trials, until the style is approved with the loom standing or running.
 fn set_up(edit rng: Rng, edit logs: Logs, edit picks: List<Int>, name: Str) {
   picks.grow_by(rng.below(30), 0)
