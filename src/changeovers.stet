@@ -192,9 +192,10 @@ fn last_good_cloth(
   speed = change.old_style.speed
   var verdicts = loom.verdicts_on(change.old_style)
   if was_approved { verdicts.approvals.push(window.start) }
+  change_time = time_of_change(loom, change, window.start, closures, rules)
   good_runs = runs_during(loom, verdicts.good_time(window), speed, closures, rules)
-    .filter(run => run.start() < change.at)
-  last_steady = good_runs.find_last_where(run => run.is_steady_by(rules.steady, change.at))
+    .filter(run => run.start() < change_time)
+  last_steady = good_runs.find_last_where(run => run.is_steady_by(rules.steady, change_time))
     else fail Reason.no_old_cloth
 
   // Short runs after that are the end of the old order, until the setup crew comes. From then on
@@ -212,13 +213,36 @@ fn last_good_cloth(
     fail Reason.no_stop
   }
 
-  if end < change.at {
+  if end < change_time {
     later =
-      runs_during(loom, Timeline([Period { start: end, end: change.at }]), speed, closures, rules)
+      runs_during(loom, Timeline([Period { start: end, end: change_time }]), speed, closures, rules)
     if later.any(run => run.until_steady(rules.steady) is not none) { fail Reason.ran_rejected }
   }
 
   end
+}
+
+// A change that was logged after the new style's approval was made by then, so later cloth isn't
+// the old style's. If a steady run came in between, the two may have nothing to do with each other.
+fn time_of_change(
+  loom: Loom,
+  change: Change,
+  since: Minute,
+  closures: Timeline,
+  rules: Rules,
+) -> Minute {
+  approval = standing_approval(loom, change, since) else return change.at
+  between = Period { start: approval, end: change.at }
+  steady_run = first_steady_run(loom, between, change.new_style.speed, closures, rules)
+  if steady_run is none { approval } else { change.at }
+}
+
+// Since when the new style had stood approved, as the change was logged.
+fn standing_approval(loom: Loom, change: Change, since: Minute) -> Minute? {
+  earlier = Period { start: since, end: change.at }
+  old_seen = loom.verdicts_on(change.old_style).last_approval_in(earlier) else since
+  good_time = loom.verdicts_on(change.new_style).good_time(Period { ..earlier, start: old_seen })
+  good_time.periods.last_where(period => period.has(change.at - 1))?.start
 }
 
 // Measures a changeover that starts with the window, and has to be over within it.

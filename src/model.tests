@@ -43,7 +43,11 @@ fn last_good_cloth(
   was_approved: Bool,
   rules: Rules,
 ) -> Int {
-  (at, from, to) = change
+  (logged, from, to) = change
+  approval = approved_since(logs, change, window.0)
+  new_runs = runs(logs, to, good_minutes(logs, to, (approval, logged), false), rules)
+  at = if new_runs.any(run => run.steady_at is not none) { logged } else { approval }
+
   var found: Int? = none, has_crew_come = false
   for run in runs(logs, from, good_minutes(logs, from, window, was_approved), rules) {
     if run.steady_at is some(steady_at) and steady_at <= at {
@@ -68,6 +72,20 @@ fn last_good_cloth(
   later = runs(logs, from, List.filled_by(at, minute => minute >= end), rules)
   if later.any(run => run.steady_at is not none) { fail Reason.ran_rejected }
   end
+}
+
+// When the new style got the approval that it had as the change was logged, or else the logged
+// time.
+fn approved_since(logs: Logs, change: (Int, Text, Text), since: Int) -> Int {
+  (logged, from, to) = change
+  var found = logged
+  for minute in since..logged {
+    if logs.approvals.has((minute, from)) { found = logged }
+    if logs.approvals.has((minute, to)) { found = min(found, minute) }
+    if logs.rejections.has((minute, to)) { found = logged }
+  }
+
+  found
 }
 
 // Whether the style stood approved in each minute, until the window ends.
