@@ -175,6 +175,17 @@ test "a change may be logged after the approval, while the new style runs" {
   expect Story { ..simple, changes: [(310, "A", "B")] }.spans() == "100-300"
 }
 
+test "a counter fault in one changeover doesn't leave out all the later ones" {
+  story = Story {
+    weaving: [(0, 100), (200, 400), (500, 700), (800, 1000)],
+    changes: [(210, "A", "B"), (510, "B", "C"), (810, "C", "A")],
+    approvals: [(200, "B"), (500, "C"), (800, "A")],
+    jump_at: 150,
+  }
+
+  expect story.spans() == "counter_jump 400-500 700-800"
+}
+
 type Step = Int where 1 <= it <= 30
 type Short = Int where 1 <= it <= 59
 
