@@ -262,3 +262,22 @@ test "a changeover is found wherever README.md lets it be logged" (seed: u32) {
   history.log_at_any_time(edit rng)
   expect spans_in(history.logs) == true_spans(history)
 }
+
+test "a fault in the logs only leaves out the changeovers that it touches" (seed: u32) {
+  var rng = random.new(seed)
+  var history = draw_history(edit rng)
+  history.log_at_any_time(edit rng)
+  var expected = true_spans(history)
+  faulty = rng.below(expected.size - 1)
+  expected[faulty] = none
+  if rng.below(2) == 0 {
+    jump_at = history.changeovers[faulty].span.end
+    for edit reading in history.logs.readings[jump_at..] { reading.count += 1_000_000 }
+  } else {
+    // Without its approval, the order has no good cloth for the next changeover to begin from.
+    _ = history.logs.approvals.remove(faulty)
+    expected[faulty + 1] = none
+  }
+
+  expect spans_in(history.logs) == expected
+}
