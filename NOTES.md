@@ -26,7 +26,7 @@
 - A rejection stands until the next approval, and outweighs one in the same minute. It ends a run of either style, however soon the cloth is approved again. Once a run is steady, a rejection doesn't reopen its changeover.
 - The old style needs a good run that's steady by the minute of the change's logged time, with the cloth between two readings spread evenly. Later short runs that begin before that time are good cloth too, until the crew attends a stop.
 - A change that's logged while the new style stands approved, but isn't steady yet, counts as logged at that approval.
-- A loom's first style is taken as approved. After a change that was left out, its new style needs an approval from the logged time on.
+- A loom's first style is taken as approved. After a change that was left out, its new style needs that approval, or one from the logged time on.
 - A change to the same style is left out. So is one made without stopping the loom, since the counter can't show when it began. That shows as a verdict on the new style before the last good cloth, with no approval of the old style in between.
 - Work is the loom's minutes, and not each person's.
 - Costs are fitted by least squares, and a negative one is shown as it is. An allowance is never added up to negative work, waiting or trial: it's then the kind's own average, or unknown.

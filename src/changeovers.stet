@@ -157,9 +157,11 @@ fn rebuild_loom(loom: Loom, closures: Timeline, rules: Rules) -> List<Changeover
 
     next = loom.changes[at + 1..].first_where(later => later.new_style != later.old_style)
     window = Period { start: since, end: next?.at else all_time.end }
+    change_time = time_of_change(loom, change, since, closures, rules)
     outcome = {
+      made = Change { ..change, at: change_time }
       start =
-        last_good_cloth(loom, change, window, approved_style == change.old_style, closures, rules)
+        last_good_cloth(loom, made, window, approved_style == change.old_style, closures, rules)
       Outcome.measured(measure(loom, change, Period { start, end: window.end }, closures, rules))
     } catch reason {
       Outcome.left_out(reason)
@@ -167,7 +169,7 @@ fn rebuild_loom(loom: Loom, closures: Timeline, rules: Rules) -> List<Changeover
 
     match outcome {
       :measured(measured) => (since, approved_style) = (measured.minutes.span.end, change.new_style)
-      :left_out(_) => (since, approved_style) = (change.at, none)
+      :left_out(_) => (since, approved_style) = (change_time, none)
     }
 
     found.push(Changeover { loom: loom.name, change, outcome })
@@ -192,10 +194,9 @@ fn last_good_cloth(
   speed = change.old_style.speed
   var verdicts = loom.verdicts_on(change.old_style)
   if was_approved { verdicts.approvals.push(window.start) }
-  change_time = time_of_change(loom, change, window.start, closures, rules)
   good_runs = runs_during(loom, verdicts.good_time(window), speed, closures, rules)
-    .filter(run => run.start() < change_time)
-  last_steady = good_runs.find_last_where(run => run.is_steady_by(rules.steady, change_time))
+    .filter(run => run.start() < change.at)
+  last_steady = good_runs.find_last_where(run => run.is_steady_by(rules.steady, change.at))
     else fail Reason.no_old_cloth
 
   // Short runs after that are the end of the old order, until the setup crew comes. From then on
@@ -213,9 +214,9 @@ fn last_good_cloth(
     fail Reason.no_stop
   }
 
-  if end < change_time {
+  if end < change.at {
     later =
-      runs_during(loom, Timeline([Period { start: end, end: change_time }]), speed, closures, rules)
+      runs_during(loom, Timeline([Period { start: end, end: change.at }]), speed, closures, rules)
     if later.any(run => run.until_steady(rules.steady) is not none) { fail Reason.ran_rejected }
   }
 
@@ -231,6 +232,8 @@ fn time_of_change(
   closures: Timeline,
   rules: Rules,
 ) -> Minute {
+  claim since <= result <= change.at
+
   approval = standing_approval(loom, change, since) else return change.at
   between = Period { start: approval, end: change.at }
   steady_run = first_steady_run(loom, between, change.new_style.speed, closures, rules)
@@ -239,6 +242,8 @@ fn time_of_change(
 
 // Since when the new style had stood approved, as the change was logged.
 fn standing_approval(loom: Loom, change: Change, since: Minute) -> Minute? {
+  claim since <= (result else change.at) <= change.at
+
   earlier = Period { start: since, end: change.at }
   old_seen = loom.verdicts_on(change.old_style).last_approval_in(earlier) else since
   good_time = loom.verdicts_on(change.new_style).good_time(Period { ..earlier, start: old_seen })

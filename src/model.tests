@@ -10,11 +10,15 @@ data Run { start: Int, end: Int, cloth: Int = 0, steady_at: Int? = none }
 
 pub fn answers(logs: Logs, rules: Rules) -> List<Answer> {
   var found = List<Answer>(), since = 0, was_approved = true
-  for index, (at, from, to) in logs.changes {
+  for index, (logged, from, to) in logs.changes {
     if from == to {
       found.push(:left_out(:same_style))
       continue
     }
+
+    approval = approved_since(logs, (logged, from, to), since)
+    new_runs = runs(logs, to, good_minutes(logs, to, (approval, logged), false), rules)
+    at = if new_runs.any(run => run.steady_at is not none) { logged } else { approval }
 
     next = logs.changes[index + 1..].first_where(((_, a, b)) => a != b)
     until = next.map(change => change.0) else logs.readings.size + 100
@@ -43,11 +47,7 @@ fn last_good_cloth(
   was_approved: Bool,
   rules: Rules,
 ) -> Int {
-  (logged, from, to) = change
-  approval = approved_since(logs, change, window.0)
-  new_runs = runs(logs, to, good_minutes(logs, to, (approval, logged), false), rules)
-  at = if new_runs.any(run => run.steady_at is not none) { logged } else { approval }
-
+  (at, from, to) = change
   var found: Int? = none, has_crew_come = false
   for run in runs(logs, from, good_minutes(logs, from, window, was_approved), rules) {
     if run.steady_at is some(steady_at) and steady_at <= at {
