@@ -186,6 +186,19 @@ test "a counter fault in one changeover doesn't leave out all the later ones" {
   expect story.spans() == "counter_jump 400-500 700-800"
 }
 
+test "old cloth that quality approves after a repair isn't a trial of the new style" {
+  story = Story {
+    weaving: [(0, 100), (200, 250), (400, 1000)],
+    changes: [(260, "A", "B")],
+    visits: [(100, 200), (260, 400)],
+  }
+
+  expect Story { ..story, approvals: [(each(200, 230), "A"), (400, "B")] }.spans() == "250-400"
+
+  // The crew worked on after this approval, and may have changed the style.
+  expect Story { ..story, approvals: [(199, "A"), (400, "B")] }.spans() == "100-400"
+}
+
 type Step = Int where 1 <= it <= 30
 type Short = Int where 1 <= it <= 59
 
