@@ -271,7 +271,7 @@ test "verdicts on other styles don't matter once the style on the loom is approv
 
 test "a changeover is found wherever README.md lets it be logged" (seed: u32) {
   var rng = random.new(seed)
-  var history = draw_history(edit rng)
+  var history = draw_history(edit rng, repairs: each(0, 1, 2))
   history.log_at_any_time(edit rng)
   expect spans_in(history.logs) == true_spans(history)
 }

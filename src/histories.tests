@@ -5,8 +5,11 @@ import ./helpers { period }
 import ./made_up { Logs, style }
 import ./periods { Period }
 
-// `order` is when the old style ran with approval, and `span` is the changeover that followed.
-pub data Truth { order: Period, span: Period }
+pub data Truth {
+  order: Period,      // from the old style's first good cloth to its last
+  span: Period,       // the changeover that followed
+  earliest_log: Int,  // when the logs first show that the order's last run is of the old style
+}
 
 pub data History { logs: Logs, changeovers: List<Truth> }
 
@@ -16,17 +19,33 @@ pub fn other_style(edit rng: Rng, name: Str) -> Text {
   others[rng.below(others.size)]
 }
 
-// Four changes, each logged as the loom stops. The counter is read every minute.
-pub fn draw_history(edit rng: Rng) -> History {
+// Four changes, each logged as the loom stops. The counter is read every minute. Each order ends
+// with this many repairs, and after each comes a short run that quality approves.
+pub fn draw_history(edit rng: Rng, repairs: Int = 0) -> History {
   var logs = Logs {}, changeovers = List<Truth>(), name: Text = "A", order_start = 0
   var picks = List<Int>()  // what the loom wove in each minute so far
   for _ in 0..4 {
     picks.grow_by(60 + rng.below(120), style(name).speed)
+    var earliest_log = order_start + 60
+    for _ in 0..repairs {
+      visit(edit rng, edit logs, edit picks)
+      length = 1 + rng.below(59)
+      approval = picks.size + rng.below(length)
+      logs.approvals.push((approval, name))
+      picks.grow_by(length, style(name).speed)
+      earliest_log = approval + 1
+    }
+
     stop = picks.size
     next = other_style(edit rng, name)
     logs.changes.push((stop, name, next))
     set_up(edit rng, edit logs, edit picks, next)
-    changeovers.push(Truth { order: period(order_start, stop), span: period(stop, picks.size) })
+    changeovers.push(Truth {
+      order: period(order_start, stop),
+      span: period(stop, picks.size),
+      earliest_log,
+    })
+
     (name, order_start) = (next, picks.size)
   }
 
@@ -40,10 +59,10 @@ pub fn draw_history(edit rng: Rng) -> History {
   History { logs, changeovers }
 }
 
-// Logs each change at any time from when the old style is steady until the new one is.
+// Logs each change at any time from the earliest until the new style is steady.
 pub fn History.log_at_any_time(edit self, edit rng: Rng) {
   for index, truth in @changeovers {
-    (earliest, latest) = (truth.order.start + 60, truth.span.end + 59)
+    (earliest, latest) = (truth.earliest_log, truth.span.end + 59)
     @logs.changes[index].0 =
       (earliest - 20 + rng.below(latest - earliest + 40)).clamp(earliest, latest)
   }
