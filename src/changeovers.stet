@@ -200,10 +200,12 @@ fn last_good_cloth(
     else fail Reason.no_old_cloth
 
   // Short runs after that are the end of the old order, until the setup crew comes. From then on
-  // they're trials of a change that was logged late.
+  // they're trials of a change that was logged late, unless quality approves the old style again.
+  approval = verdicts.last_approval_in(Period { ..window, end: change.at }) else window.start
   var end = good_runs[last_steady].end()
   for run in good_runs[last_steady + 1..] {
-    if not loom.crew.inside(Period { start: end, end: run.start() }).is_empty() { break }
+    stop = Period { start: approval.clamp(end, run.start()), end: run.start() }
+    if not loom.crew.inside(stop).is_empty() { break }
     end = run.end()
   }
 

@@ -53,7 +53,11 @@ fn last_good_cloth(
     if run.steady_at is some(steady_at) and steady_at <= at {
       (found, has_crew_come) = (run.end, false)
     } else if found is some(end) and run.start < at {
-      for minute in end..run.start { has_crew_come = has_crew_come or has_crew(logs, minute) }
+      for minute in end..run.start {
+        is_repair = logs.approvals.any(((time, name)) => name == from and minute < time < at)
+        if has_crew(logs, minute) and not is_repair { has_crew_come = true }
+      }
+
       if not has_crew_come { found = run.end }
     }
   }
