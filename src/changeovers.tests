@@ -199,6 +199,42 @@ test "old cloth that quality approves after a repair isn't a trial of the new st
   expect Story { ..story, approvals: [(199, "A"), (400, "B")] }.spans() == "100-400"
 }
 
+test "a fast old style's last cloth, spread over a closure, doesn't make a short trial steady" {
+  // The old style weaves until the mill closes at 90, and the new one has a trial of 15 minutes.
+  counts = [(0, 0), (30, 15_000), (60, 30_000), (180, 45_000), (195, 48_000), (400, 48_000)]
+  logs = Logs {
+    readings: counts.map(((at, count)) => Reading { at, count }),
+    changes: [(90, "A", "Slow")],
+    approvals: [(90, "Slow")],
+    closures: [(90, 180)],
+  }
+
+  expect rebuild(logs.mill(), usual)[0].outcome == :left_out(:counter_gap)
+}
+
+test "a fast new style's trial, spread over a closure, isn't the last good cloth" {
+  // The old style stops at 60, and the new one has a trial from 200 until the mill closes at 230.
+  counts = [
+    (0, 0),
+    (30, 6000),
+    (60, 12_000),
+    (200, 12_000),
+    (330, 27_000),
+    (400, 27_000),
+    (430, 42_000),
+    (460, 57_000),
+  ]
+  logs = Logs {
+    readings: counts.map(((at, count)) => Reading { at, count }),
+    changes: [(390, "Slow", "A")],
+    approvals: [(400, "A")],
+    visits: [(60, 200)],
+    closures: [(230, 330)],
+  }
+
+  expect rebuild(logs.mill(), usual)[0].outcome == :left_out(:counter_gap)
+}
+
 type Step = Int where 1 <= it <= 30
 type Short = Int where 1 <= it <= 59
 
