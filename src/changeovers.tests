@@ -330,3 +330,23 @@ test "a fault in the logs only leaves out the changeovers that it touches" (seed
 
   expect spans_in(history.logs) == expected
 }
+
+// The loom weaves on through these closures, as it would in overtime, but the counter isn't read.
+test "neither end of a changeover rests on closed time between readings too far apart" (seed: u32) {
+  var rng = random.new(seed)
+  history = draw_history(edit rng)
+  var logs = copy history.logs
+  for truth in history.changeovers {
+    last_read = [truth.span.start, truth.span.end][rng.below(2)] - 40 + rng.below(60)
+    closing = last_read + rng.below(30)
+    opening = last_read + usual.max_gap + 1 + rng.below(30)
+    logs.readings.retain(reading => not (last_read < reading.at < opening))
+    logs.closures.push((closing, opening))
+  }
+
+  for changeover in rebuild(logs.mill(), usual) {
+    :measured(found) = changeover.outcome else continue
+    expect not within(logs.closures, found.minutes.span.start - 1)
+    expect found.steady_run.stretches.all(each => not within(logs.closures, each.period.start))
+  }
+}
