@@ -279,13 +279,7 @@ fn measure(
   // A rejection ends a run, however soon it's lifted, so each approved period is searched alone.
   for period in good_time.periods {
     steady_run = first_steady_run(loom, period, speed, closures, rules) else continue
-    check_counter(
-      loom,
-      change,
-      Period { start: window.start - 1, end: steady_run.end() },
-      closures,
-      rules,
-    )
+    check_counter(loom, change, window.start, steady_run, closures, rules)
     span = Period { start: window.start, end: steady_run.start() }
     running = loom.counter.running(span, speed, change.top_speed(), closures)
     return Measured { minutes: Breakdown(span, running, loom.crew, closures), steady_run }
@@ -325,10 +319,27 @@ fn first_steady_run(
 }
 
 // Fails unless the counter can be relied on, from the last good minute until the loom was steady.
-fn check_counter(loom: Loom, change: Change, period: Period, closures: Timeline, rules: Rules) {
-  top_speed = change.top_speed()
-  if loom.counter.has_jump(period, top_speed) { fail Reason.counter_jump }
-  if loom.counter.has_gap(period, top_speed, closures, rules.max_gap) { fail Reason.counter_gap }
+fn check_counter(
+  loom: Loom,
+  change: Change,
+  start: Minute,
+  steady_run: Run,
+  closures: Timeline,
+  rules: Rules,
+) {
+  whole = Period { start: start - 1, end: steady_run.end() }
+  if loom.counter.has_jump(whole, change.top_speed()) { fail Reason.counter_jump }
+
+  // The speed decides whether a closure counts as weaving time, so each part is checked at the
+  // speed at which it was read.
+  parts = [
+    (Period { ..whole, end: start }, change.old_style.speed),
+    (Period { start, end: steady_run.start() }, change.top_speed()),
+    (Period { ..whole, start: steady_run.start() }, change.new_style.speed),
+  ]
+  for (period, speed) in parts {
+    if loom.counter.has_gap(period, speed, closures, rules.max_gap) { fail Reason.counter_gap }
+  }
 }
 
 // No run reaches from one of the periods into the next.
