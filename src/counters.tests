@@ -46,6 +46,12 @@ test "readings may be far apart while the loom stands" {
   expect counter([(0, 5), (31, 6)]).has_gap(day, speed, always_open, 30)
 }
 
+test "a loom that stops between two readings in one minute isn't weaving until the next" {
+  loom = counter([(0, 0), (1, 100), (1, 140), (600, 140), (601, 340)])
+  expect not loom.has_gap(day, speed, always_open, 30)
+  expect loom.running(day, speed, speed, always_open).periods == [period(0, 2), period(600, 601)]
+}
+
 test "picks between readings on either side of a closure were woven while open" {
   loom = counter([(0, 0), (1000, 1000)])
   closures = timeline([(5, 995)])
