@@ -72,6 +72,17 @@ pub fn Counter.new(readings: [Reading]) -> Counter {
     }
   }
 
+  // Picks only reach beyond their own minute where the counter rose from one minute to a later one.
+  claim every interval in result.intervals {
+    interval.picks == 0
+      or interval.period.end == interval.period.start + 1
+      or any i in 1..readings.size {
+        readings[i - 1].at == interval.period.start
+          and readings[i].at == interval.period.end
+          and rise(readings[i - 1], readings[i]) > 0
+      }
+  }
+
   var intervals = List<Interval>(), picks = 0
   for i in 1..readings.size {
     invariant if intervals.last() is some(last) { last.period.end == readings[i - 1].at }
