@@ -66,8 +66,11 @@ pub fn Counter.new(readings: [Reading]) -> Counter {
   // No pick is invented, or moved to another time.
   claim every interval in result.intervals {
     any i in 1..readings.size {
-      readings[i - 1].at == interval.period.start
-        and readings[i].at == interval.period.end
+      readings[i - 1].at <= interval.period.start
+        and interval.period.end <= readings[i].at
+        and (rise(readings[i - 1], readings[i]) == 0
+          or (readings[i - 1].at == interval.period.start
+            and readings[i].at == interval.period.end))
         and interval.picks == rise_from(readings[..i + 1], interval.period.start)
     }
   }
@@ -94,11 +97,19 @@ pub fn Counter.new(readings: [Reading]) -> Counter {
 
     (earlier, later) = (readings[i - 1], readings[i])
     was_reset = later.count < earlier.count
-    picks += if was_reset { later.count } else { later.count - earlier.count }
+    woven = if was_reset { later.count } else { later.count - earlier.count }
+    picks += woven
 
-    // What's woven between two readings in one minute is carried into the next interval.
+    // What's woven between two readings in one minute is carried into the next interval. If the
+    // loom then stood, that interval is just the one minute.
     if earlier.at != later.at {
-      intervals.push(Interval { period: Period { start: earlier.at, end: later.at }, picks })
+      period = Period { start: earlier.at, end: later.at }
+      end = if picks > 0 and woven == 0 { period.start + 1 } else { period.end }
+      intervals.push(Interval { period: Period { ..period, end }, picks })
+      if end < period.end {
+        intervals.push(Interval { period: Period { ..period, start: end }, picks: 0 })
+      }
+
       picks = 0
     }
   }
