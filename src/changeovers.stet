@@ -249,7 +249,9 @@ fn standing_approval(loom: Loom, change: Change, since: Minute) -> Minute? {
   earlier = Period { start: since, end: change.at }
   old_seen = loom.verdicts_on(change.old_style).last_approval_in(earlier) else since
   good_time = loom.verdicts_on(change.new_style).good_time(Period { ..earlier, start: old_seen })
-  good_time.periods.last_where(period => period.has(change.at - 1))?.start
+  latest = try good_time.periods.last_where(period => period.has(change.at - 1))
+  prove good_time.has(latest.start)
+  latest.start
 }
 
 // Measures a changeover that starts with the window, and has to be over within it.
