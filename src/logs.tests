@@ -50,6 +50,15 @@ test "a mistyped row is refused" {
     == "the end is before the start"
 }
 
+test "picks that add up to more than can be counted in one minute are refused" {
+  rows = List.filled_by(300, at => "T1,2026-03-03 00:00:00.{at.zero_pad(3)},{at % 2 * (1 << 56)}")
+  expect load_with("counters.csv", rows.join("\n")) fails InvalidLog {
+    file: "counters.csv",
+    line: some(266),
+    message: "this loom's picks in this minute are too large",
+  }
+}
+
 test "rows that contradict each other are refused" {
   expect complaint("styles.csv", "DİMİ,PAMUK,190.0,DİMİ,500") == "none"
   expect complaint("styles.csv", "Dimi,keten,190,dimi,500")
