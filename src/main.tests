@@ -127,6 +127,26 @@ test "a damaged log gives a report or a complaint" (file: u8, position: u16, new
   })
 }
 
+test "the largest counts and speeds give a report or a complaint, however close the readings" (
+  seed: u32,
+) with scenarios {
+  var rng = random.new(seed)
+  extremes = [1, 500, 1 << 56]
+  start = parse_time("2026-03-02 06:00") else panic("that isn't a time")
+  step = [1ms, 1s, 1m, 24h][rng.below(4)]
+  rows = List.filled_by(rng.below(1000), at => {
+    "T1,{"{start + step * at}".trim_suffix("Z")},{extremes[rng.below(3)]}"
+  })
+
+  styles = ["Poplin", "Dimi"].map(name => "{name},pamuk,190,{name},{extremes[rng.below(3)]}")
+  with_logs(() => {
+    write_file("logs/counters.csv", "loom,time,picks\n{rows.join("\n")}")
+    write_file("logs/styles.csv", "style,yarn,width,pattern,speed\n{styles.join("\n")}")
+    ran = run_command("plan logs")
+    expect ran.exit_code == if ran.stderr.contains("this minute are too large") { 1 } else { 0 }
+  })
+}
+
 test "a reader that goes away ends the tool with 141" with scenarios {
   with_logs(() => {
     process = start_command("list logs")
