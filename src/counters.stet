@@ -61,29 +61,36 @@ spec fn rise(earlier: Reading, later: Reading) -> Int {
   later.count - if later.count < earlier.count { 0 } else { earlier.count }
 }
 
+// The position of the reading at which one minute's picks no longer fit in an Int.
+pub data TooManyPicks { position: Int }
+
 // The readings are in the order in which they were taken.
 pub fn Counter.new(readings: [Reading]) -> Counter {
   // No pick is invented, or moved to another time.
-  claim every interval in result.intervals {
-    any i in 1..readings.size {
-      readings[i - 1].at <= interval.period.start
-        and interval.period.end <= readings[i].at
-        and (rise(readings[i - 1], readings[i]) == 0
-          or (readings[i - 1].at == interval.period.start
-            and readings[i].at == interval.period.end))
-        and interval.picks == rise_from(readings[..i + 1], interval.period.start)
+  claim if succeeds {
+    every interval in result.intervals {
+      any i in 1..readings.size {
+        readings[i - 1].at <= interval.period.start
+          and interval.period.end <= readings[i].at
+          and (rise(readings[i - 1], readings[i]) == 0
+            or (readings[i - 1].at == interval.period.start
+              and readings[i].at == interval.period.end))
+          and interval.picks == rise_from(readings[..i + 1], interval.period.start)
+      }
     }
   }
 
   // Picks only reach beyond their own minute where the counter rose from one minute to a later one.
-  claim every interval in result.intervals {
-    interval.picks == 0
-      or interval.period.end == interval.period.start + 1
-      or any i in 1..readings.size {
-        readings[i - 1].at == interval.period.start
-          and readings[i].at == interval.period.end
-          and rise(readings[i - 1], readings[i]) > 0
-      }
+  claim if succeeds {
+    every interval in result.intervals {
+      interval.picks == 0
+        or interval.period.end == interval.period.start + 1
+        or any i in 1..readings.size {
+          readings[i - 1].at == interval.period.start
+            and readings[i].at == interval.period.end
+            and rise(readings[i - 1], readings[i]) > 0
+        }
+    }
   }
 
   var intervals = List<Interval>(), picks = 0
@@ -98,7 +105,7 @@ pub fn Counter.new(readings: [Reading]) -> Counter {
     (earlier, later) = (readings[i - 1], readings[i])
     was_reset = later.count < earlier.count
     woven = if was_reset { later.count } else { later.count - earlier.count }
-    picks += woven
+    picks = picks.checked_add(woven) else fail TooManyPicks { position: i }
 
     // What's woven between two readings in one minute is carried into the next interval. If the
     // loom then stood, that interval is just the one minute.

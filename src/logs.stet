@@ -139,12 +139,18 @@ fn LoomLog.put_in_order(edit self) {
 
 // The rows have been put in order.
 fn LoomLog.loom(self, closures: Timeline) -> Loom {
+  readings = @readings.map(logged => Reading { at: minute_of(logged.at), count: logged.count })
+  counter = Counter(readings) catch too_many {
+    fail InvalidLog {
+      file: "counters.csv",
+      line: @readings[too_many.position].line,
+      message: "this loom's picks in this minute are too large",
+    }
+  }
+
   Loom {
     name: @name,
-    counter: Counter(@readings.map(logged => Reading {
-      at: minute_of(logged.at),
-      count: logged.count,
-    })),
+    counter,
     changes: @changes.map(logged => logged.change),
     verdicts: @verdicts,
     crew: crew_time(@visits, closures),
