@@ -32,3 +32,7 @@ test "names match in Turkish and English capitals" {
   expect name_key("IŞIK") == name_key("ışık")
   expect name_key("şal") != name_key("sal")
 }
+
+test "İ matches the i with an extra dot that other programs write as its lower case" {
+  expect name_key("i\u{307}pek") == name_key("İPEK")
+}
