@@ -35,5 +35,7 @@ pub fn parse_width(text: Str) -> Width? { Width.of(try Centimeters.read(text.rep
 // pair I with i, so all four count as one letter.
 pub fn name_key(name: Str) -> Text {
   if name.is_ascii() { return name.lower_ascii() }
-  unicode.name_key(name.replace("İ", "i").replace("ı", "i"))
+
+  // Unicode's lower case of İ is an i with a combining dot.
+  unicode.name_key(name.replace("ı", "i")).replace("i\u{307}", "i")
 }
