@@ -23,6 +23,11 @@ test "columns are found by name, in what a Turkish spreadsheet saves" {
     == "2:T1:1,5 5:T2:b"
 }
 
+test "other columns may share a name, or have commas or line breaks in it" {
+  others = each("Usta;Usta", "Usta;Ad, soyad, sicil, vardiya, ekip", "Usta;\"Sicil\nno\"")
+  expect read_back("loom;note;{others}\nT1;a;b;c").ends_with(":T1:a")
+}
+
 test "a quoted cell may span lines" {
   expect read_back("loom,note,more\nT1,a,\"x\ny\"\nT2,\"b,c\",\n") == "2:T1:a 4:T2:b,c"
 }
