@@ -1,3 +1,4 @@
+import random
 import system { FakeDisk }
 
 with Fs, Disk, FileInfo, FileControl = FakeDisk.new()
@@ -26,6 +27,26 @@ test "columns are found by name, in what a Turkish spreadsheet saves" {
 test "other columns may share a name, or have commas or line breaks in it" {
   others = each("Usta;Usta", "Usta;Ad, soyad, sicil, vardiya, ekip", "Usta;\"Sicil\nno\"")
   expect read_back("loom;note;{others}\nT1;a;b;c").ends_with(":T1:a")
+}
+
+test "other columns are ignored, whatever they hold and wherever they are" (seed: u32) {
+  var rng = random.new(seed)
+  pieces = ["a", "ş", "1", " ", ",", ";", "|", "\t", "\"", "\n"]
+  var rows: List<List<Text>> = [["loom", "note"], ["T1", "a"]]
+  for _ in 0..rng.below(5) {
+    position = rng.below(rows[0].size + 1)
+    for edit row in rows {
+      row.insert(
+        position,
+        List.filled_by(rng.below(8), _ => pieces[rng.below(pieces.size)]).join(""),
+      )
+    }
+  }
+
+  separator: csv.Separator = each(',', ';')
+  var text = ""
+  for row in rows { csv.add_exact_row(edit text, row, separator) }
+  expect read_back(text) == "{2 + rows[0].join("").count("\n")}:T1:a"
 }
 
 test "a quoted cell may span lines" {
