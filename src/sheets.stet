@@ -16,9 +16,15 @@ pub type Row { file: Str, pub readonly line: Int, columns: [Str], positions: [In
 // The file may have other columns too, in any order.
 pub fn each_row(folder: Path, file: Str, columns: [Str], handle: fn(Row) fails InvalidLog) {
   var input = io.reader("{folder}/{file}")
-  header = input.read_line() else fail InvalidLog { file, line: none, message: "the file is empty" }
-  var reader = csv.named_line_reader(csv.guess_separator(header.utf8_lossy()))
-  _ = is_row(reader.add_line(header), reader, file)
+  header = read_header(edit input)
+    else fail InvalidLog { file, line: none, message: "the file is empty" }
+  var reader = csv.named_line_reader_with(csv.Options {
+    separator: find_separator(header.utf8_lossy(), columns),
+    // find_column refuses those that matter.
+    header_rules: csv.HeaderRules { duplicate_names: :first },
+  })
+
+  for line in header.split('\n') { _ = is_row(reader.add_line(line), reader, file) }
   positions = columns.map(column => find_column(reader.names, column, file))
 
   input.each_line(line => {
@@ -29,6 +35,33 @@ pub fn each_row(folder: Path, file: Str, columns: [Str], handle: fn(Row) fails I
 
   _ = is_row(reader.end(), reader, file)
 }
+
+// A heading in quotes may have line breaks in it.
+fn read_header(edit input: io.Reader) -> List<u8>? {
+  var header = try input.read_line()
+  var quotes = header.count(byte => byte == '"')
+  while quotes % 2 == 1 and input.read_line() is some(line) {
+    header.push('\n')
+    header.extend(line)
+    quotes += line.count(byte => byte == '"')
+  }
+
+  header
+}
+
+// Another column's heading can mislead a guess, so look for the columns first.
+fn find_separator(header: Str, columns: [Str]) -> csv.Separator {
+  separators: [csv.Separator; 2] = [',', ';']
+  for separator in separators {
+    rows = csv.rows(header, separator) catch _ { continue }
+    keys = rows.flat_map(names => names.map(heading_key))
+    if columns.all(column => keys.any(key => key == column)) { return separator }
+  }
+
+  csv.guess_separator(header)
+}
+
+fn heading_key(name: Str) -> Text { cells.name_key(unicode.trim(name)) }
 
 // Spreadsheets often end with rows of empty cells, which don't count.
 fn is_row(step: csv.LineResult, reader: csv.LineReader, file: Str) -> Bool {
@@ -49,7 +82,7 @@ fn is_row(step: csv.LineResult, reader: csv.LineReader, file: Str) -> Bool {
 }
 
 fn find_column(names: [Text], column: Str, file: Str) -> Int {
-  keys = names.map(name => cells.name_key(unicode.trim(name)))
+  keys = names.map(heading_key)
   if keys.count(key => key == column) > 1 {
     fail InvalidLog { file, line: 1, message: "two columns are called {column}" }
   }
