@@ -1,7 +1,12 @@
 # Notes
 
 ## Open questions
-- Can a loom go to a style that's over twice as fast, or should rule 5 outweigh overtime there? Where a closure falls between two readings, picks that are more than twice what a style would weave in the open part are read as its overtime. A counter fault looks the same, and so does the trial of a much faster new style whose change was logged late. So in those two cases a closure can still change a changeover's minutes, or whether it's measured. Reading the counters at closing and at opening avoids it.
+- When does the mill log a change? Outside README.md's limits, the logs can't tell a trial from the old style's run after a repair, and the logged time decides. A changeover of 200 minutes that's logged after its trial of 70 comes out as 30. The alternative is to leave out every change whose last old run follows a visit and has no approval of its own.
+- Can a loom go to a style that's over twice as fast, or should rule 5 outweigh overtime there? Where a closure falls between two readings, picks that are more than twice what a style would weave in the open part are read as its overtime. A counter fault looks the same, and so does a much faster style's cloth. If the readings are more than `--max-gap` apart, a changeover that begins or ends by them is left out. If they're closer, a short closure can still change its minutes. The alternative is to count overtime only between readings that are both in closed time. Reading the counters at closing and at opening avoids it.
+- Are counters read as rarely as every half hour? Then a quick setup and its first trial can hide in the old style's last run, so that 100 minutes come out as 60. The alternative is to end that run, like the new style's, wherever the crew was there and the loom lost time. That would also cut it short when the crew prepares beside a slow loom.
+- Or as often as every minute, at seconds that wander across the minute's start? Seconds are dropped, so that shows as false stops, which end a run while the crew is watching. A changeover of 200 minutes came out as 280. The alternative is to estimate the count at each whole minute.
+- Are counters reset while looms run, as at each shift? The picks since the last reading are lost, which can look like a stop and make a changeover longer. The alternative is to leave such a changeover out.
+- Does the counter rise when the crew inches a loom? One pick between two readings makes a minute of trial, so with readings every minute, most of the work could count as trial. The alternative is to round to the nearest minute.
 
 ## Rules that must always hold
 1. A short trial run never ends a changeover.
@@ -15,7 +20,7 @@
 ## Other rules
 - A loom that runs before the approval is on trial, even if that cloth is later sold.
 - Very long waits count, even when a loom stood for want of an order, since the logs don't say why it stood.
-- Times are the mill's wall clock, with no zones or clock changes. Seconds only put counter readings in order.
+- Times are the mill's wall clock, with no zones or clock changes. Seconds only put counter readings in order. Picks between two readings in one minute count with the next pair's, or in that minute if the loom then stood.
 - Names match whatever their case, and I, İ, ı and i count as one letter. `red` is accepted for `ret`.
 - Repeated rows count once. Different readings of a loom at one time, different changes in one minute, and different details for one style are refused.
 - A style that isn't in styles.csv is refused. So is a visit or a verdict for a loom that has neither readings nor changes.
@@ -26,8 +31,8 @@
 - A rejection stands until the next approval, and outweighs one in the same minute. It ends a run of either style, however soon the cloth is approved again. Once a run is steady, a rejection doesn't reopen its changeover.
 - The old style needs a good run that's steady by the minute of the change's logged time, with the cloth between two readings spread evenly. Later short runs that begin before that time are good cloth too, until the crew attends a stop. A visit doesn't count there if the old style is approved between it and the logged time.
 - A change that's logged while the new style stands approved, but isn't steady yet, counts as logged at that approval.
-- A loom's first style is taken as approved. After a change that was left out, its new style needs that approval, or one from the logged time on.
+- A loom's first style is taken as approved. After a change that was left out, its new style needs an approval from the time at which it counts as logged, or later.
 - A change to the same style is left out. So is one made without stopping the loom, since the counter can't show when it began. That shows as a verdict on the new style before the last good cloth, with no approval of the old style in between.
 - Work is the loom's minutes, and not each person's.
 - Costs are fitted by least squares, and a negative one is shown as it is. An allowance is never added up to negative work, waiting or trial: it's then the kind's own average, or unknown.
-- A change that was made in every changeover shares its cost with the base. One that always came on top of another, which also occurred without it, has its own cost and a note.
+- A change that was made in every changeover shares its cost with the base. One that always came on top of another has a note, and has its own cost if the measured kinds determine it.
