@@ -136,6 +136,7 @@ fn rebuild_loom(loom: Loom, closures: Timeline, rules: Rules) -> List<Changeover
   claim every changeover in result { changeover.is_true_to(loom, closures, rules) }
   claim are_apart(result)
 
+  // Loom's `where` only compares neighbors.
   prove every j in 0..loom.changes.size {
     every i in 0..j { loom.changes[i].at < loom.changes[j].at }
   }
@@ -146,6 +147,8 @@ fn rebuild_loom(loom: Loom, closures: Timeline, rules: Rules) -> List<Changeover
   var approved_style = loom.changes.first()?.old_style
   for at, change in loom.changes {
     invariant every changeover in found { changeover.is_over_by(since) }
+
+    // No search begins after its change was logged.
     invariant every i in at..loom.changes.size {
       loom.changes[i].new_style == loom.changes[i].old_style or since <= loom.changes[i].at
     }
