@@ -435,3 +435,111 @@ test "each row of changes.csv is one row of list, which no other loom's logs aff
     expect run_command("plan logs").stdout.starts_with("Measured {measured} of 12 style changes.")
   })
 }
+
+const monday = "2026-03-02"
+
+// One loom's logs for that day. It changes from Poplin.
+data Day {
+  counts: List<(Text, Int)>,
+  to: Text,
+  logged: List<Text> = ["08:10"],
+  approvals: List<(Text, Text)>,
+  visits: List<(Text, Text)>,
+}
+
+fn on_monday(clock: Str) -> Moment {
+  parse_time("{monday} {clock}") else panic("that isn't a time")
+}
+
+fn clock_of(moment: Moment) -> Text { "{moment}"[11..19] }
+
+// Readings this far apart, of a counter that rises evenly from each of these counts to the next.
+fn read_every(step: Duration, corners: [(Text, Int)]) -> List<(Text, Int)> {
+  var counts: List<(Text, Int)> = [corners[0]]
+  for i in 1..corners.size {
+    (start, first) = (on_monday(corners[i - 1].0), corners[i - 1].1)
+    steps = (on_monday(corners[i].0) - start).ms() / step.ms()
+    for k in 1..=steps {
+      counts.push((clock_of(start + step * k), first + (corners[i].1 - first) * k / steps))
+    }
+  }
+
+  counts
+}
+
+// The looms are T1, T2 and so on.
+fn expect_monday(command: Str, looms: [Day], closed: [(Text, Text)], expected: Str) {
+  var counters = "loom,time,picks\n", changes = "loom,time,from,to\n"
+  var approvals = "loom,time,style,result\n", visits = "loom,start,end\n"
+  for index, day in looms {
+    row = "T{index + 1},{monday}"
+    for (at, count) in day.counts { counters += "{row} {at},{count}\n" }
+    for at in day.logged { changes += "{row} {at},Poplin,{day.to}\n" }
+    for (at, name) in day.approvals { approvals += "{row} {at},{name},approved\n" }
+    for (start, end) in day.visits { visits += "{row} {start},{monday} {end}\n" }
+  }
+
+  closures = closed.map(((start, end)) => "{monday} {start},{monday} {end}\n").join("")
+  styles = """
+    style,yarn,width,pattern,speed
+    Poplin,pamuk,190,bez,600
+    Gabardin,pamuk,190,dimi,600
+    Keten,keten,280,dimi,500
+    """
+  scenarios.run(main, autostart: false, () => {
+    write_file("logs/styles.csv", styles)
+    write_file("logs/counters.csv", counters)
+    write_file("logs/changes.csv", changes)
+    write_file("logs/approvals.csv", approvals)
+    write_file("logs/visits.csv", visits)
+    write_file("logs/closed.csv", "start,end\n{closures}")
+    expect run_command("{command} logs") == CommandResult { stdout: expected }
+  })
+}
+
+fn to_keten(counts: [(Text, Int)]) -> Day {
+  Day { counts, to: "Keten", approvals: [("11:00", "Keten")], visits: [("08:00", "10:00")] }
+}
+
+test "inching isn't trial, but half a minute's picks between two readings are" with scenarios {
+  inched = read_every(5m, [
+    ("06:00", 0),
+    ("08:00", 72_000),
+    ("10:00", 72_288),
+    ("10:20", 82_288),
+    ("11:00", 82_288),
+    ("12:30", 127_288),
+  ])
+  half_a_minute = read_every(5m, [
+    ("06:00", 0),
+    ("08:00", 72_000),
+    ("08:25", 72_000),
+    ("08:30", 72_249),
+    ("08:55", 72_249),
+    ("09:00", 72_499),
+    ("10:00", 72_499),
+    ("10:20", 82_499),
+    ("11:00", 82_499),
+    ("12:30", 127_499),
+  ])
+  ran_on = read_every(5m, [
+    ("06:00", 0),
+    ("08:00", 72_000),
+    ("10:00", 72_000),
+    ("10:20", 82_000),
+    ("10:25", 82_749),
+    ("11:00", 82_749),
+    ("12:30", 127_749),
+  ])
+  expected = """
+    Measured: 3
+    Loom  From    To     Change                  Last good cloth   Steady again      Work  Waiting  Trial  Closed  Span
+    T1    Poplin  Keten  yarn + width + pattern  2026-03-02 08:00  2026-03-02 11:00   120       40     20       0   180
+    T2    Poplin  Keten  yarn + width + pattern  2026-03-02 08:00  2026-03-02 11:00   119       40     21       0   180
+    T3    Poplin  Keten  yarn + width + pattern  2026-03-02 08:00  2026-03-02 11:00   120       39     21       0   180
+
+    Left out: 0
+
+    """
+  expect_monday("list", [to_keten(inched), to_keten(half_a_minute), to_keten(ran_on)], [], expected)
+}
