@@ -65,3 +65,18 @@ test "a loom can run in overtime" {
   expect loom.stretches(day, speed, timeline([(2, 500)]))
     == [stretch(0, 10, 100), stretch(10, 20, 100)]
 }
+
+type Picks = Int where 0 <= it <= 3000
+type Fast = Int where 100 <= it <= 700
+
+test "the minutes run between two readings are the nearest to their picks, with a half going up" (
+  woven: [Picks; 4],
+  own_speed: Fast,
+) {
+  loom = counter(List.filled_by(5, i => (30 * i, woven[..i].sum())))
+  running = loom.running(day, own_speed, own_speed, always_open)
+  for i, picks in woven {
+    credited = total_minutes(running.inside(period(30 * i, 30 * i + 30))) * own_speed
+    expect -own_speed < 2 * (credited - picks) <= own_speed
+  }
+}
