@@ -6,7 +6,6 @@
 - Are counters read as rarely as every half hour? Then a quick setup and its first trial can hide in the old style's last run, so that 100 minutes come out as 60. The alternative is to end that run, like the new style's, wherever the crew was there and the loom lost time. That would also cut it short when the crew prepares beside a slow loom.
 - Or as often as every minute, at seconds that wander across the minute's start? Seconds are dropped, so that shows as false stops, which end a run while the crew is watching. A changeover of 200 minutes came out as 280. The alternative is to estimate the count at each whole minute.
 - Are counters reset while looms run, as at each shift? The picks since the last reading are lost, which can look like a stop and make a changeover longer. The alternative is to leave such a changeover out.
-- Does the counter rise when the crew inches a loom? One pick between two readings makes a minute of trial, so with readings every minute, most of the work could count as trial. The alternative is to round to the nearest minute.
 
 ## Rules that must always hold
 1. A short trial run never ends a changeover.
@@ -27,7 +26,7 @@
 - A counter that falls was reset to zero. Picks between the last reading and the reset are lost.
 - Between two readings, a loom is in a run if it wove at least half of what the style's speed would give. More than twice that is a fault of the counter, and leaves out the changeover that it falls in.
 - If the crew was there, and the loom lost more than `--max-stop` minutes between two readings, that time is no part of the new style's steady run. The minutes on both sides of a closure are judged together, and only those in which the cloth stood approved.
-- Trial minutes are the picks divided by the new style's speed, rounded up for each pair of readings. They fall in closed time only if the mill was closed all the time between the two, or the picks are more than twice what the faster of the two styles would weave in the open part.
+- Trial minutes are the picks divided by the new style's speed, rounded to the nearest minute for each pair of readings, with a half going up. They fall in closed time only if the mill was closed all the time between the two, or the picks are more than twice what the faster of the two styles would weave in the open part.
 - A rejection stands until the next approval, and outweighs one in the same minute. It ends a run of either style, however soon the cloth is approved again. Once a run is steady, a rejection doesn't reopen its changeover.
 - The old style needs a good run that's steady by the minute of the change's logged time, with the cloth between two readings spread evenly. Later short runs that begin before that time are good cloth too, until the crew attends a stop. A visit doesn't count there if the old style is approved between it and the logged time.
 - A change that's logged while the new style stands approved, but isn't steady yet, counts as logged at that approval.

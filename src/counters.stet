@@ -194,7 +194,7 @@ pub fn Counter.running(
     var parts = @intervals[i].weaving_time(top_speed, closures)
     if is_starting_up { parts.reverse() }
 
-    var left = @intervals[i].picks.ceil_div(speed)
+    var left = @intervals[i].running_minutes(speed)
     for part in parts {
       invariant left >= 0 and (left == 0 or @intervals[i].picks > 0)
 
@@ -279,6 +279,12 @@ fn Interval.weaving_time(self, speed: Speed, closures: Timeline) -> List<Period>
 
   open = closures.outside(@period)
   if open.is_empty() or @pace(open, speed) > most_pace { [@period] } else { open }
+}
+
+// To the nearest minute, with a half going up, so that inching a loom isn't running it.
+fn Interval.running_minutes(self, speed: Speed) -> Int {
+  rest = @picks % speed
+  @picks / speed + if rest >= speed - rest { 1 } else { 0 }
 }
 
 fn Interval.pace(self, parts: [Period], speed: Speed) -> i128 {

@@ -47,9 +47,11 @@ test "readings may be far apart while the loom stands" {
 }
 
 test "a loom that stops between two readings in one minute isn't weaving until the next" {
-  loom = counter([(0, 0), (1, 100), (1, 140), (600, 140), (601, 340)])
+  (count, ran_until) = each((140, 1), (150, 2))
+  loom = counter([(0, 0), (1, 100), (1, count), (600, count), (601, count + 200)])
   expect not loom.has_gap(day, speed, always_open, 30)
-  expect loom.running(day, speed, speed, always_open).periods == [period(0, 2), period(600, 601)]
+  expect loom.running(day, speed, speed, always_open).periods
+    == [period(0, ran_until), period(600, 601)]
 }
 
 test "picks between readings on either side of a closure were woven while open" {

@@ -28,7 +28,7 @@ pub fn answers(logs: Logs, rules: Rules) -> List<Answer> {
       if not good.has(true) { fail Reason.not_approved }
       steady = runs(logs, to, good, rules).first_where(run => run.steady_at is not none)
         else fail Reason.not_steady
-      Answer.measured(start, steady.start, count_minutes(logs, start, steady.start))
+      Answer.measured(start, steady.start, count_minutes(logs, to, start, steady.start))
     } catch reason {
       Answer.left_out(reason)
     }
@@ -126,10 +126,10 @@ fn runs(logs: Logs, name: Str, good: [Bool], rules: Rules) -> List<Run> {
   found
 }
 
-fn count_minutes(logs: Logs, start: Int, end: Int) -> [Int; 3] {
+fn count_minutes(logs: Logs, name: Str, start: Int, end: Int) -> [Int; 3] {
   var work = 0, waiting = 0, trial = 0
   for minute in start..end {
-    if picks_in(logs, minute) > 0 {
+    if 2 * picks_in(logs, minute) >= style(name).speed {
       trial += 1
     } else if has_crew(logs, minute) {
       work += 1
