@@ -543,3 +543,81 @@ test "inching isn't trial, but half a minute's picks between two readings are" w
     """
   expect_monday("list", [to_keten(inched), to_keten(half_a_minute), to_keten(ran_on)], [], expected)
 }
+
+// A changeover from 08:00 to 11:00, with a trial of 20 minutes, and the counts that follow it.
+fn logged_at(logged: [Text], later: [(Text, Int)] = [("12:30", 127_000)]) -> Day {
+  counts: List<(Text, Int)> = [
+    ("06:00", 0),
+    ("08:00", 72_000),
+    ("10:00", 72_000),
+    ("10:20", 82_000),
+    ("11:00", 82_000),
+  ]
+  Day { ..to_keten(read_every(10m, counts + later)), logged }
+}
+
+test "a change that's logged again is measured once" with scenarios {
+  expected = """
+    Measured: 2
+    Loom  From    To     Change                  Last good cloth   Steady again      Work  Waiting  Trial  Closed  Span
+    T1    Poplin  Keten  yarn + width + pattern  2026-03-02 08:00  2026-03-02 11:00   120       40     20       0   180
+    T2    Poplin  Keten  yarn + width + pattern  2026-03-02 08:00  2026-03-02 11:00   120       40     20       0   180
+
+    Left out: 3
+    Loom  From    To     Logged            Why
+    T1    Poplin  Keten  2026-03-02 08:11  it repeats the change logged before it
+    T2    Poplin  Keten  2026-03-02 09:00  it repeats the change logged before it
+    T2    Poplin  Keten  2026-03-02 10:40  it repeats the change logged before it
+
+    """
+  looms = [logged_at(["08:10", "08:11"]), logged_at(["08:20", "09:00", "10:40"])]
+  expect_monday("list", looms, [], expected)
+}
+
+test "plan counts a repeat, and allows nothing for it" with scenarios {
+  expected = """
+    Measured 1 of 2 style changes.
+    Left out 1: it repeats the change logged before it.
+    180 minutes in all: 120 work, 40 waiting, 20 trial and 0 closed.
+
+    Minutes that each change adds
+    Change                         Seen  Work  Waiting  Trial  Total  ±
+    base + yarn + width + pattern     1   120       40     20    180  -
+    Every changeover takes the base. ± is the total's standard error.
+    base + yarn + width + pattern: these logs can't separate them, so they share one cost.
+
+    Minutes to allow while the mill is open
+    Change                  Basis     Seen  Work  Waiting  Trial  Allow  Median  8 in 10
+    style only              unknown      0     -        -      -      -       -        -
+    yarn                    unknown      0     -        -      -      -       -        -
+    width                   unknown      0     -        -      -      -       -        -
+    pattern                 unknown      0     -        -      -      -       -        -
+    yarn + width            unknown      0     -        -      -      -       -        -
+    yarn + pattern          unknown      0     -        -      -      -       -        -
+    width + pattern         unknown      0     -        -      -      -       -        -
+    yarn + width + pattern  added up     1   120       40     20    180     180      180
+    A kind seen 5 times gets its own average. Rarer ones are added up where possible.
+    Half of those seen were done within the median, and 8 in 10 within the last column.
+
+    """
+  expect_monday("plan", [logged_at(["08:10", "08:11"])], [], expected)
+}
+
+test "a repeat is within 480 open minutes of the change, and not of another repeat" with scenarios {
+  later: List<(Text, Int)> = [("13:00", 142_000), ("14:00", 142_000), ("17:30", 247_000)]
+  looms = [logged_at(["08:10", "17:10"], later), logged_at(["08:10", "09:00", "17:11"], later)]
+  expected = """
+    Measured: 2
+    Loom  From    To     Change                  Last good cloth   Steady again      Work  Waiting  Trial  Closed  Span
+    T1    Poplin  Keten  yarn + width + pattern  2026-03-02 08:00  2026-03-02 11:00   120       40     20       0   180
+    T2    Poplin  Keten  yarn + width + pattern  2026-03-02 08:00  2026-03-02 11:00   120       40     20       0   180
+
+    Left out: 3
+    Loom  From    To     Logged            Why
+    T2    Poplin  Keten  2026-03-02 09:00  it repeats the change logged before it
+    T1    Poplin  Keten  2026-03-02 17:10  it repeats the change logged before it
+    T2    Poplin  Keten  2026-03-02 17:11  the old style has no steady approved run before it
+
+    """
+  expect_monday("list", looms, [("13:00", "14:00")], expected)
+}
