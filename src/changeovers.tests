@@ -350,3 +350,27 @@ test "neither end of a changeover rests on closed time between readings too far 
     expect found.steady_run.stretches.all(each => not within(logs.closures, each.period.start))
   }
 }
+
+// The plan is made from the measured changeovers alone, so it stays the same too.
+test "repeats are listed, and every other change comes out as if they weren't there" (seed: u32) {
+  var rng = random.new(seed)
+  logs = draw_logs(edit rng, 5).with_closure(rng.below(900), rng.below(1440), true)
+  changes = logs.changes.filter(((_, from, to)) => from != to)
+  var repeats = List<(Minute, Text, Text)>()
+  for index, (logged, from, to) in changes {
+    var open = 0
+    for at in logged + 1..(changes.get(index + 1).map(next => next.0) else logged + 2000) {
+      if not within(logs.closures, at - 1) { open += 1 }
+      if open > 480 or logs.changes.any(change => change.0 == at) { continue }
+      if rng.below(if open is 1 | 480 { 2 } else { 200 }) == 0 { repeats.push((at, from, to)) }
+    }
+  }
+
+  found = rebuild(Logs { ..logs, changes: (logs.changes + repeats).sorted() }.mill(), usual)
+  expect found.filter(each => not is_called_repeat(each)) == rebuild(logs.mill(), usual)
+  expect found.filter(is_called_repeat).map(each => each.change.at) == repeats.map(each => each.0)
+}
+
+fn is_called_repeat(changeover: Changeover) -> Bool {
+  changeover.outcome is :left_out(why) and why.message == "it repeats the change logged before it"
+}
