@@ -15,13 +15,14 @@
 5. Hours when the mill stood closed never make a kind of change look slower.
 6. No style change goes missing: each is measured, or is left out with a reason.
 7. A visit left open over a whole closure gives the same answers as one that's signed off at closing and signed on again at opening.
+8. Logging a change again as a repeat never alters any changeover's minutes, any cost or any allowance.
 
 ## Other rules
 - A loom that runs before the approval is on trial, even if that cloth is later sold.
 - Very long waits count, even when a loom stood for want of an order, since the logs don't say why it stood.
 - Times are the mill's wall clock, with no zones or clock changes. Seconds only put counter readings in order. Picks between two readings in one minute count with the next pair's, or in that minute if the loom then stood.
 - Names match whatever their case, and I, İ, ı and i count as one letter. `red` is accepted for `ret`.
-- Repeated rows count once. Different readings of a loom at one time, different changes in one minute, and different details for one style are refused.
+- Identical rows count once. Different readings of a loom at one time, different changes in one minute (even if one would be a repeat), and different details for one style are refused.
 - A style that isn't in styles.csv is refused. So is a visit or a verdict for a loom that has neither readings nor changes.
 - A counter that falls was reset to zero. Picks between the last reading and the reset are lost.
 - Between two readings, a loom is in a run if it wove at least half of what the style's speed would give. More than twice that is a fault of the counter, and leaves out the changeover that it falls in.

@@ -10,6 +10,9 @@ pub type Length = Int where it >= 1
 // These are in minutes.
 pub data Rules { steady: Length, max_stop: Size, max_gap: Length }
 
+// For how many open minutes the same change, logged again, is a repeat.
+const repeat_minutes = 480
+
 // Why a change can't be measured.
 pub table Reason | message: Str {
   same_style     | "the style stayed the same"
@@ -21,6 +24,7 @@ pub table Reason | message: Str {
   not_steady     | "the new style has no steady run while approved"
   counter_gap    | "the counter readings are too far apart (see --max-gap)"
   counter_jump   | "the counter rose faster than the loom can weave"
+  repeat         | "it repeats the change logged before it"
 }
 
 // `steady_run` is the weaving that showed the changeover to be over.
@@ -141,6 +145,8 @@ fn rebuild_loom(loom: Loom, closures: Timeline, rules: Rules) -> List<Changeover
     every i in 0..j { loom.changes[i].at < loom.changes[j].at }
   }
 
+  passed_over = reasons_to_pass_over(loom.changes, closures)
+
   // Each search begins where the last changeover ended, so no two of them share a minute. What the
   // loom wove when its logs begin is taken as approved.
   var found = List<Changeover>(), since = all_time.start
@@ -150,16 +156,16 @@ fn rebuild_loom(loom: Loom, closures: Timeline, rules: Rules) -> List<Changeover
 
     // No search begins after its change was logged.
     invariant every i in at..loom.changes.size {
-      loom.changes[i].new_style == loom.changes[i].old_style or since <= loom.changes[i].at
+      passed_over[i] is not none or since <= loom.changes[i].at
     }
 
-    if change.new_style == change.old_style {
-      found.push(Changeover { loom: loom.name, change, outcome: :left_out(:same_style) })
+    if passed_over[at] is some(reason) {
+      found.push(Changeover { loom: loom.name, change, outcome: :left_out(reason) })
       continue
     }
 
-    next = loom.changes[at + 1..].first_where(later => later.new_style != later.old_style)
-    window = Period { start: since, end: next?.at else all_time.end }
+    next = passed_over[at + 1..].find(none).map(skipped => loom.changes[at + 1 + skipped].at)
+    window = Period { start: since, end: next else all_time.end }
     change_time = time_of_change(loom, change, since, closures, rules)
     outcome = {
       made = Change { ..change, at: change_time }
@@ -179,6 +185,30 @@ fn rebuild_loom(loom: Loom, closures: Timeline, rules: Rules) -> List<Changeover
   }
 
   found
+}
+
+// For each of a loom's logged changes, in order, why it changed nothing, or none if it's a real
+// one.
+fn reasons_to_pass_over(changes: [Change], closures: Timeline) -> List<Reason?> {
+  var reasons = List<Reason?>(), previous: Size? = none
+  for at, change in changes {
+    if change.new_style == change.old_style {
+      reasons.push(:same_style)
+    } else if previous is some(i) and repeats(change, changes[i], closures) {
+      reasons.push(:repeat)
+    } else {
+      reasons.push(none)
+      previous = at
+    }
+  }
+
+  reasons
+}
+
+fn repeats(change: Change, previous: Change, closures: Timeline) -> Bool {
+  change.old_style == previous.old_style
+    and change.new_style == previous.new_style
+    and closures.minutes_outside(Period { start: previous.at, end: change.at }) <= repeat_minutes
 }
 
 // When the old style's good cloth ended. `was_approved` is how it stood as the window began.

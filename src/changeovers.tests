@@ -374,3 +374,28 @@ test "repeats are listed, and every other change comes out as if they weren't th
 fn is_called_repeat(changeover: Changeover) -> Bool {
   changeover.outcome is :left_out(why) and why.message == "it repeats the change logged before it"
 }
+
+test "a repeat is found past rows whose style stayed the same, but not past another change" {
+  story = Story {
+    weaving: [(0, 100), (200, 300), (350, 450), (500, 1000)],
+    approvals: [(200, "B"), (350, "A"), (500, "B")],
+    changes: [
+      (110, "A", "B"),
+      (111, "B", "B"),
+      (112, "B", "B"),
+      (113, "A", "B"),
+      (310, "B", "A"),
+      (460, "A", "B"),
+    ],
+  }
+
+  expect story.spans() == "100-200 same_style same_style repeat 300-350 450-500"
+}
+
+test "a repeat has both styles the same, and its change needn't have been measured" {
+  story = Story { ..simple, approvals: [] }
+  expect Story { ..story, changes: [(110, "A", "B"), (120, "A", "B")] }.spans()
+    == "not_approved repeat"
+  expect Story { ..story, changes: [(110, "A", "B"), (120, "A", "C"), (130, "B", "C")] }.spans()
+    == "not_approved no_old_cloth no_old_cloth"
+}

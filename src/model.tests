@@ -1,5 +1,6 @@
 // A slow model of README.md and NOTES.md, which walks through a loom's logs a minute at a time.
-// It's for a sound counter that's read every minute, in a mill that never closes.
+// It's for a sound counter that's read every minute, in a mill that never closes and logs no
+// repeats.
 import ./changeovers { Reason, Rules }
 import ./made_up { Logs, style }
 
