@@ -621,3 +621,112 @@ test "a repeat is within 480 open minutes of the change, and not of another repe
     """
   expect_monday("list", looms, [("13:00", "14:00")], expected)
 }
+
+test "a change that's logged after a long trial is left out" with scenarios {
+  on_time = Day {
+    counts: read_every(10m, [
+      ("06:00", 0),
+      ("08:00", 72_000),
+      ("09:40", 72_000),
+      ("10:50", 114_000),
+      ("11:20", 114_000),
+      ("13:00", 174_000),
+    ]),
+    to: "Gabardin",
+    approvals: [("11:20", "Gabardin")],
+    visits: [("08:00", "09:40")],
+  }
+
+  expected = """
+    Measured: 1
+    Loom  From    To        Change   Last good cloth   Steady again      Work  Waiting  Trial  Closed  Span
+    T2    Poplin  Gabardin  pattern  2026-03-02 08:00  2026-03-02 11:20   100       30     70       0   200
+
+    Left out: 1
+    Loom  From    To        Logged            Why
+    T1    Poplin  Gabardin  2026-03-02 11:00  most of the work came before the last good cloth
+
+    """
+  expect_monday("list", [Day { ..on_time, logged: ["11:00"] }, on_time], [], expected)
+}
+
+test "earlier work has to be more, since the last approval, and at a standing loom" with scenarios {
+  tie = Day {
+    counts: read_every(10m, [
+      ("04:00", 0),
+      ("06:00", 72_000),
+      ("06:40", 72_000),
+      ("08:00", 120_000),
+      ("08:40", 120_000),
+      ("08:50", 126_000),
+      ("09:00", 126_000),
+      ("10:30", 180_000),
+    ]),
+    to: "Gabardin",
+    approvals: [("09:00", "Gabardin")],
+    visits: [("06:00", "06:40"), ("08:00", "08:40")],
+  }
+
+  more = Day { ..tie, visits: [("06:00", "06:40"), ("08:00", "08:39")] }
+  approved = Day { ..more, approvals: [("07:00", "Poplin"), ("09:00", "Gabardin")] }
+  running = Day {
+    ..tie,
+    counts: read_every(10m, [
+      ("04:00", 0),
+      ("08:00", 144_000),
+      ("08:40", 144_000),
+      ("08:50", 150_000),
+      ("09:00", 150_000),
+      ("10:30", 204_000),
+    ]),
+    visits: [("06:00", "08:39")],
+  }
+
+  expected = """
+    Measured: 3
+    Loom  From    To        Change   Last good cloth   Steady again      Work  Waiting  Trial  Closed  Span
+    T1    Poplin  Gabardin  pattern  2026-03-02 08:00  2026-03-02 09:00    40       10     10       0    60
+    T3    Poplin  Gabardin  pattern  2026-03-02 08:00  2026-03-02 09:00    39       11     10       0    60
+    T4    Poplin  Gabardin  pattern  2026-03-02 08:00  2026-03-02 09:00    39       11     10       0    60
+
+    Left out: 1
+    Loom  From    To        Logged            Why
+    T2    Poplin  Gabardin  2026-03-02 08:10  most of the work came before the last good cloth
+
+    """
+  expect_monday("list", [tie, more, approved, running], [], expected)
+}
+
+test "earlier work is counted for 240 open minutes" with scenarios {
+  tie = Day {
+    counts: read_every(10m, [
+      ("06:00", 0),
+      ("08:00", 72_000),
+      ("09:40", 72_000),
+      ("12:00", 156_000),
+      ("13:00", 156_000),
+      ("14:00", 192_000),
+      ("14:40", 192_000),
+      ("14:50", 198_000),
+      ("15:00", 198_000),
+      ("16:30", 252_000),
+    ]),
+    to: "Gabardin",
+    logged: ["14:10"],
+    approvals: [("15:00", "Gabardin")],
+    visits: [("08:00", "09:40"), ("14:00", "14:40")],
+  }
+
+  more = Day { ..tie, visits: [("08:00", "09:40"), ("14:00", "14:39")] }
+  expected = """
+    Measured: 1
+    Loom  From    To        Change   Last good cloth   Steady again      Work  Waiting  Trial  Closed  Span
+    T1    Poplin  Gabardin  pattern  2026-03-02 14:00  2026-03-02 15:00    40       10     10       0    60
+
+    Left out: 1
+    Loom  From    To        Logged            Why
+    T2    Poplin  Gabardin  2026-03-02 14:10  most of the work came before the last good cloth
+
+    """
+  expect_monday("list", [tie, more], [("12:00", "13:00")], expected)
+}
