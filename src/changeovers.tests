@@ -399,3 +399,23 @@ test "a repeat has both styles the same, and its change needn't have been measur
   expect Story { ..story, changes: [(110, "A", "B"), (120, "A", "C"), (130, "B", "C")] }.spans()
     == "not_approved no_old_cloth no_old_cloth"
 }
+
+test "a change logged after a long trial is left out just when it would lose most of its work" (
+  seed: u32,
+) {
+  var rng = random.new(seed)
+  setup = 1 + rng.below(100)
+  adjustment = [0, setup - 1, setup, rng.below(100)][rng.below(4)]
+  trial = (100 + setup, 160 + setup + rng.below(81))
+  steady = trial.1 + adjustment + 10
+  logged = trial.1 + rng.below(adjustment + 10)
+  story = Story {
+    weaving: [(0, 100), trial, (steady, 1000)],
+    changes: [(logged, "A", "B")],
+    approvals: [(steady, "B")],
+    visits: [(100, trial.0), (trial.1, trial.1 + adjustment)],
+  }
+
+  work = rebuild(story.mill(), usual)[0].minutes()?.work
+  expect work == if setup > adjustment { none } else { some(adjustment) }
+}
