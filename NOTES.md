@@ -1,7 +1,7 @@
 # Notes
 
 ## Open questions
-- When does the mill log a change? Outside README.md's limits, the logs can't tell a trial from the old style's run after a repair, and the logged time decides. A changeover of 200 minutes that's logged after its trial of 70 comes out as 30. The alternative is to leave out every change whose last old run follows a visit and has no approval of its own.
+- Should readings taken during a closure be able to tip the rule on earlier work? The minutes run between two readings are put next to the busier neighboring pair, and an idle pair in a closure counts as a neighbor. That can turn a few minutes of waiting into work, which in a close case decides whether a change is measured. No changeover gets longer, but the averages can move. The alternative is to pass over such pairs, which would change some of today's work and waiting minutes.
 - Can a loom go to a style that's over twice as fast, or should rule 5 outweigh overtime there? Where a closure falls between two readings, picks that are more than twice what a style would weave in the open part are read as its overtime. A counter fault looks the same, and so does a much faster style's cloth. If the readings are more than `--max-gap` apart, a changeover that begins or ends by them is left out. If they're closer, a short closure can still change its minutes. The alternative is to count overtime only between readings that are both in closed time. Reading the counters at closing and at opening avoids it.
 - Are counters read as rarely as every half hour? Then a quick setup and its first trial can hide in the old style's last run, so that 100 minutes come out as 60. The alternative is to end that run, like the new style's, wherever the crew was there and the loom lost time. That would also cut it short when the crew prepares beside a slow loom.
 - Or as often as every minute, at seconds that wander across the minute's start? Seconds are dropped, so that shows as false stops, which end a run while the crew is watching. A changeover of 200 minutes came out as 280. The alternative is to estimate the count at each whole minute.
@@ -32,6 +32,7 @@
 - The old style needs a good run that's steady by the minute of the change's logged time, with the cloth between two readings spread evenly. Later short runs that begin before that time are good cloth too, until the crew attends a stop. A visit doesn't count there if the old style is approved between it and the logged time.
 - A change that's logged while the new style stands approved, but isn't steady yet, counts as logged at that approval.
 - A loom's first style is taken as approved. After a change that was left out, its new style needs an approval from the time at which it counts as logged, or later.
+- The look back for earlier work stops as soon as it has 240 open minutes, and counts overtime within them. It goes by the time at which a change counts as logged, which also stands in for the end of a previous changeover that was left out.
 - A change to the same style is left out. So is one made without stopping the loom, since the counter can't show when it began. That shows as a verdict on the new style before the last good cloth, with no approval of the old style in between.
 - Work is the loom's minutes, and not each person's.
 - Costs are fitted by least squares, and a negative one is shown as it is. An allowance is never added up to negative work, waiting or trial: it's then the kind's own average, or unknown.

@@ -13,6 +13,9 @@ pub data Rules { steady: Length, max_stop: Size, max_gap: Length }
 // For how many open minutes the same change, logged again, is a repeat.
 const repeat_minutes = 480
 
+// How many open minutes before the last good cloth a change's work is looked for.
+const look_back_minutes = 240
+
 // Why a change can't be measured.
 pub table Reason | message: Str {
   same_style     | "the style stayed the same"
@@ -24,6 +27,7 @@ pub table Reason | message: Str {
   not_steady     | "the new style has no steady run while approved"
   counter_gap    | "the counter readings are too far apart (see --max-gap)"
   counter_jump   | "the counter rose faster than the loom can weave"
+  earlier_work   | "most of the work came before the last good cloth"
   repeat         | "it repeats the change logged before it"
 }
 
@@ -171,7 +175,13 @@ fn rebuild_loom(loom: Loom, closures: Timeline, rules: Rules) -> List<Changeover
       made = Change { ..change, at: change_time }
       start =
         last_good_cloth(loom, made, window, approved_style == change.old_style, closures, rules)
-      Outcome.measured(measure(loom, change, Period { start, end: window.end }, closures, rules))
+      measured = measure(loom, change, Period { start, end: window.end }, closures, rules)
+      if earlier_work(loom, made, Period { start: since, end: start }, closures)
+          > measured.minutes.work {
+        fail Reason.earlier_work
+      }
+
+      Outcome.measured(measured)
     } catch reason {
       Outcome.left_out(reason)
     }
@@ -256,6 +266,18 @@ fn last_good_cloth(
   }
 
   end
+}
+
+// The work near the end of the old order, which ends with its last good cloth. If that cloth was
+// really a long trial, this is the change's own setup. An approval shows that the old style was
+// still on the loom.
+fn earlier_work(loom: Loom, change: Change, order: Period, closures: Timeline) -> Int {
+  until = max(order.end, change.at)
+  approval = loom.verdicts_on(change.old_style).last_approval_in(Period { ..order, end: until })
+  unchecked = Period { ..order, start: min(approval else order.start, order.end) }
+  recent = closures.last_minutes_outside(unchecked, look_back_minutes)
+  running = loom.counter.running(recent, change.old_style.speed, change.top_speed(), closures)
+  Breakdown(recent, running, loom.crew, closures).work
 }
 
 // A change that was logged after the new style's approval was made by then, so later cloth isn't

@@ -419,3 +419,32 @@ test "a change logged after a long trial is left out just when it would lose mos
   work = rebuild(story.mill(), usual)[0].minutes()?.work
   expect work == if setup > adjustment { none } else { some(adjustment) }
 }
+
+test "every other reason comes before earlier work" {
+  story = Story { ..simple, weaving: [(20, 100), (300, 1000)], visits: [(0, 20)] }
+  expect story.spans() == "earlier_work"
+  expect Story { ..story, jump_at: 250 }.spans() == "counter_jump"
+  expect Story { ..story, unread: [(280, 320)] }.spans() == "counter_gap"
+  expect Story { ..story, length: 359 }.spans() == "not_steady"
+}
+
+test "an approval before the last good cloth or the logged time ends the look back" {
+  story = Story { ..simple, weaving: [(20, 100), (300, 1000)], visits: [(0, 20)] }
+  (logged, later) = each((110, 110), (85, 100))
+  spans = [later - 1, later].map(at => {
+    Story { ..story, changes: [(logged, "A", "B")], approvals: [(at, "A"), (200, "B")] }.spans()
+  })
+
+  expect spans == ["100-300", "earlier_work"]
+}
+
+test "the previous changeover's work isn't earlier work, though it came after the approval" {
+  story = Story {
+    weaving: [(0, 100), (300, 400), (500, 1000)],
+    changes: [(110, "A", "B"), (410, "B", "A")],
+    approvals: [(200, "B"), (500, "A")],
+    visits: [(100, 300)],
+  }
+
+  expect story.spans() == "100-300 400-500"
+}

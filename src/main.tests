@@ -730,3 +730,16 @@ test "earlier work is counted for 240 open minutes" with scenarios {
     """
   expect_monday("list", [tie, more], [("12:00", "13:00")], expected)
 }
+
+test "plan counts earlier work and then repeats, after the other reasons" with scenarios {
+  repaired = Day { ..logged_at(["08:10", "08:11"]), visits: [("05:00", "06:00")] }
+  jumped = logged_at(["08:10"], [("11:10", 900_000), ("12:30", 940_000)])
+  expected = """
+    Measured 0 of 3 style changes.
+    Left out 1: the counter rose faster than the loom can weave.
+    Left out 1: most of the work came before the last good cloth.
+    Left out 1: it repeats the change logged before it.
+
+    """
+  expect_monday("plan", [repaired, jumped], [], expected)
+}

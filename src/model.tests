@@ -29,7 +29,14 @@ pub fn answers(logs: Logs, rules: Rules) -> List<Answer> {
       if not good.has(true) { fail Reason.not_approved }
       steady = runs(logs, to, good, rules).first_where(run => run.steady_at is not none)
         else fail Reason.not_steady
-      Answer.measured(start, steady.start, count_minutes(logs, to, start, steady.start))
+      minutes = count_minutes(logs, to, start, steady.start)
+      var back = max(start - 240, since)
+      for (time, name) in logs.approvals {
+        if name == from and (time < start or time < at) { back = max(back, time) }
+      }
+
+      if count_minutes(logs, from, back, start)[0] > minutes[0] { fail Reason.earlier_work }
+      Answer.measured(start, steady.start, minutes)
     } catch reason {
       Answer.left_out(reason)
     }

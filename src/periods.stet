@@ -122,6 +122,20 @@ pub fn Timeline.minutes_outside(self, window: Period) -> Int {
   total
 }
 
+// The shortest end of the window that has this many minutes outside the timeline, or else all of
+// it.
+pub fn Timeline.last_minutes_outside(self, window: Period, minutes: Int) -> Period {
+  require minutes >= 1
+
+  var left = minutes
+  for part in reverse @outside(window) {
+    if left <= part.minutes() { return Period { ..window, start: part.end - left } }
+    left -= part.minutes()
+  }
+
+  window
+}
+
 pub fn total_minutes(periods: [Period]) -> Int {
   claim result == periods.sum(period => period.end - period.start)
 

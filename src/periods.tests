@@ -19,3 +19,20 @@ test "each minute of a window is inside or outside, once" (
     expect is_in(outside, minute) != is_in(given, minute)
   }
 }
+
+test "going back by minutes outside stops as soon as there are enough" (
+  pairs: List<(Early, Early)>,
+  ends: (Early, Early),
+) {
+  given = pairs.map(between)
+  window = between(ends)
+  for minutes in 1..=40 {
+    var start = window.end, passed = 0
+    while start > window.start and passed < minutes {
+      start -= 1
+      if not is_in(given, start) { passed += 1 }
+    }
+
+    expect Timeline(given).last_minutes_outside(window, minutes) == period(start, window.end)
+  }
+}

@@ -40,9 +40,11 @@ test "percentiles are times that were seen" {
   expect row([], "p").percentile(50) is none
 }
 
-fn samples_in(logs: Logs) -> List<Sample> {
-  samples_of(changeovers.rebuild(logs.mill(), Rules { steady: 60, max_stop: 5, max_gap: 30 }))
+fn changeovers_in(logs: Logs) -> List<Changeover> {
+  changeovers.rebuild(logs.mill(), Rules { steady: 60, max_stop: 5, max_gap: 30 })
 }
+
+fn samples_in(logs: Logs) -> List<Sample> { samples_of(changeovers_in(logs)) }
 
 test "closures that move everything after them later leave the plan as it was" (seed: u32) {
   var rng = random.new(seed)
@@ -60,10 +62,12 @@ test "closures that move everything after them later leave the plan as it was" (
 }
 
 // The added readings can move a trial's minutes within the time between two others, and so between
-// work, waiting and trial.
+// work, waiting and trial. That can tip the rule on earlier work, and the loom's later changes are
+// then searched from another time.
 test "nor does a changeover take longer if the counter is read all through a closure" (seed: u32) {
   var rng = random.new(seed)
-  logs = draw_logs(edit rng, [1, 5, 15, 30][rng.below(4)])
+  read_every = [1, 5, 15, 30][rng.below(4)]
+  logs = draw_logs(edit rng, read_every)
   var closed = copy logs
   for index, last in reverse logs.readings {
     if rng.below(logs.readings.size) >= 10 { continue }
@@ -73,8 +77,13 @@ test "nor does a changeover take longer if the counter is read all through a clo
     }
   }
 
-  expect samples_in(closed).map(found => (found.kind, found.minutes.total()))
-    == samples_in(logs).map(found => (found.kind, found.minutes.total()))
+  (found, expected) = (changeovers_in(closed), changeovers_in(logs))
+  for i in 0..expected.size {
+    is_tipped = [found[i], expected[i]].count(one => one.outcome == :left_out(:earlier_work)) == 1
+    if is_tipped and read_every > 1 { break }
+    expect samples_of([found[i]]).map(one => (one.kind, one.minutes.total()))
+      == samples_of([expected[i]]).map(one => (one.kind, one.minutes.total()))
+  }
 }
 
 test "a fast style's last cloth before a closure isn't overtime on a slow one" {
