@@ -743,3 +743,41 @@ test "plan counts earlier work and then repeats, after the other reasons" with s
     """
   expect_monday("plan", [repaired, jumped], [], expected)
 }
+
+// The loom weaves 9.5 picks a second from 11:20. From 11:25 to 13:54 it's read this many seconds
+// into each minute, or two seconds earlier.
+fn read_around(second: Int) -> Day {
+  var counts = read_every(1m, [
+    ("06:30", 0),
+    ("08:00", 51_300),
+    ("10:00", 51_300),
+    ("10:20", 62_700),
+    ("11:20", 62_700),
+    ("14:00", 153_900),
+  ])
+  for minute in 295..445 {
+    late = if minute % 3 == 0 { second } else { second - 2 }
+    counts[minute] =
+      (clock_of(on_monday(counts[minute].0) + 1s * late), counts[minute].1 + late * 19 / 2)
+  }
+
+  Day {
+    counts,
+    to: "Gabardin",
+    approvals: [("11:20", "Gabardin")],
+    visits: [("08:00", "10:00"), ("11:20", "12:20")],
+  }
+}
+
+test "readings whose seconds wander don't break a run that the crew watches" with scenarios {
+  expected = """
+    Measured: 2
+    Loom  From    To        Change   Last good cloth   Steady again      Work  Waiting  Trial  Closed  Span
+    T1    Poplin  Gabardin  pattern  2026-03-02 08:00  2026-03-02 11:20   120       60     20       0   200
+    T2    Poplin  Gabardin  pattern  2026-03-02 08:00  2026-03-02 11:20   120       60     20       0   200
+
+    Left out: 0
+
+    """
+  expect_monday("list", [read_around(0), read_around(30)], [], expected)
+}
