@@ -1,6 +1,8 @@
 import random
 import system { FakeDisk }
-import ./helpers { one_changeover }
+import ./cells { parse_time }
+import ./changeovers { Outcome, Rules, rebuild }
+import ./helpers { one_changeover, period }
 
 with Fs, Disk, FileInfo, FileControl = FakeDisk.new()
 
@@ -74,4 +76,113 @@ test "a contradiction is reported before a mistake in closed.csv" {
   _ = complaint("counters.csv", "T1,2026-03-02 06:00,1")
   io.save("./closed.csv", "start")
   expect load(".") fails InvalidLog { file: "counters.csv", .. }
+}
+
+// Times below count from when Dimi, whose speed is 500, is approved.
+fn approval() -> Moment {
+  parse_time("2026-03-02 12:15") else panic("that isn't a time")
+}
+
+fn time_cell(after: Duration) -> Text { "{approval() + after}".trim_suffix("Z") }
+
+// Before these readings, T1 wove Poplin until 07:00 and was reset. T2 only has these.
+fn load_counts(
+  counts: [(Duration, Int)],
+  visits: [(Duration, Duration)] = [],
+  closed: [(Duration, Duration)] = [],
+) -> Mill {
+  for (name, text) in one_changeover { io.save("./{name}", text) }
+  var counters = "loom,time,picks\n"
+  for (clock, count) in [("06:00", 0), ("06:30", 18_000), ("07:00", 36_000), ("07:01", 0)] {
+    counters += "T1,2026-03-02 {clock},{count}\n"
+  }
+
+  for (at, count) in counts {
+    counters += "T1,{time_cell(at)},{count}\nT2,{time_cell(at)},{count}\n"
+  }
+
+  io.save("./counters.csv", counters)
+  for (name, periods) in [("visits.csv", visits), ("closed.csv", closed)] {
+    rows = periods.map(((start, end)) => "T1,{time_cell(start)},{time_cell(end)}\n")
+    io.save("./{name}", "loom,start,end\n{rows.join("")}")
+  }
+
+  load(".")
+}
+
+// Steady from this many minutes after the approval, or else why not.
+fn ending(mill: Mill) -> Text {
+  match rebuild(mill, Rules { steady: 60, max_stop: 5, max_gap: 30 })[0].outcome {
+    :measured(found) => "{found.minutes.span.end - minute_of(approval())}"
+    :left_out(reason) => "{reason.name}"
+  }
+}
+
+// The loom stands through a closure or weaves on, and its counter is now and then read and reset.
+test "even weaving shows at its pace in every open minute, on whatever seconds it's read" (
+  seed: u32,
+) {
+  var rng = random.new(seed)
+  per_minute = [250, 500, 250 + rng.below(250)][rng.below(3)]
+  step = [20, 60, 60, 120, 600][rng.below(5)]
+  (offset, wander) = ([0, 28, 58, rng.below(60)][rng.below(4)], min([1, 5, 60][rng.below(3)], step))
+  closing = 60 * (40 + rng.below(10))
+  opening = closing + 60 * [0, 1, 30][rng.below(3)]
+  has_overtime = rng.below(2) == 0
+
+  var counts = List<(Duration, Int)>(), zero = 0
+  phase = rng.below(60)
+  for due in 0..7200 by step {
+    at = due + offset + rng.below(wander)
+    stood = if has_overtime { 0 } else { at.clamp(closing, opening) - closing }
+    woven = ((at - stood) * per_minute + phase) / 60
+    for _ in 0..=rng.below(2) { counts.push((1s * at, woven - zero)) }
+    if rng.below(20) == 0 {
+      counts.push((1s * at + 1ms, 0))
+      zero = woven
+    }
+  }
+
+  mill = load_counts(counts, closed: [(1s * closing, 1s * opening)])
+  (first, last) = (approval() + counts[0].0, approval() + counts[counts.size - 1].0)
+  whole = period(minute_of(first.round_up(1m)), minute_of(last))
+  counter = mill.looms[1].counter
+  found = counter.stretches(whole, 500, mill.closures)
+  shown = Timeline(found.map(stretch => stretch.period) + mill.closures.periods)
+  expect shown.outside(whole) == []
+  expect not counter.has_jump(whole, 500)
+
+  // Counts are whole picks, so an estimate may be one out.
+  for stretch in found {
+    expect stretch.pace >= (per_minute - 1) / 5
+    expect has_overtime or stretch.pace <= (per_minute + 1) / 5
+    expect has_overtime or mill.closures.inside(stretch.period) == []
+  }
+}
+
+// Each pace is the least at which the crew can watch a loom that's read on whole minutes.
+test "wandering seconds don't make a slow loom that's watched look adjusted" (seed: u32) {
+  var rng = random.new(seed)
+  (step, per_minute) = each((60, 250), (600, 250), (900, 335), (1200, 375))
+  phase = rng.below(60)
+  counts = List.filled_by(9000 / step + 1, i => {
+    at = max(i * step - rng.below(3), 0)
+    (1s * at, (at * per_minute + phase) / 60)
+  })
+
+  expect ending(load_counts(counts, visits: [(0s, 3h)])) == "0"
+}
+
+test "an hour's cloth is steady on any seconds, and a second less isn't" (seed: u32) {
+  var rng = random.new(seed)
+  (length, expected) = each((3600, "0"), (3599, "not_steady"))
+  var counts = List<(Duration, Int)>(), at = 0
+  longest = [60, 120, 900][rng.below(3)]
+  while at < length {
+    counts.push((1s * at, at * 500 / 60))
+    at += 1 + rng.below(longest)
+  }
+
+  counts.push((1s * length, length * 500 / 60))
+  expect ending(load_counts(counts, visits: [(0s, 3h)])) == expected
 }
