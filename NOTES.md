@@ -4,7 +4,6 @@
 - Should readings taken during a closure be able to tip the rule on earlier work? The minutes run between two readings are put next to the busier neighboring pair, and an idle pair in a closure counts as a neighbor. That can turn a few minutes of waiting into work, which in a close case decides whether a change is measured. No changeover gets longer, but the averages can move. The alternative is to pass over such pairs, which would change some of today's work and waiting minutes.
 - Can a loom go to a style that's over twice as fast, or should rule 5 outweigh overtime there? Where a closure falls between two readings, picks that are more than twice what a style would weave in the open part are read as its overtime. A counter fault looks the same, and so does a much faster style's cloth. If the readings are more than `--max-gap` apart, a changeover that begins or ends by them is left out. If they're closer, a short closure can still change its minutes. The alternative is to count overtime only between readings that are both in closed time. Reading the counters at closing and at opening avoids it.
 - Are counters read as rarely as every half hour? Then a quick setup and its first trial can hide in the old style's last run, so that 100 minutes come out as 60. The alternative is to end that run, like the new style's, wherever the crew was there and the loom lost time. That would also cut it short when the crew prepares beside a slow loom.
-- Or as often as every minute, at seconds that wander across the minute's start? Seconds are dropped, so that shows as false stops, which end a run while the crew is watching. A changeover of 200 minutes came out as 280. The alternative is to estimate the count at each whole minute.
 - Are counters reset while looms run, as at each shift? The picks since the last reading are lost, which can look like a stop and make a changeover longer. The alternative is to leave such a changeover out.
 
 ## Rules that must always hold
@@ -16,11 +15,16 @@
 6. No style change goes missing: each is measured, or is left out with a reason.
 7. A visit left open over a whole closure gives the same answers as one that's signed off at closing and signed on again at opening.
 8. Logging a change again as a repeat never alters any changeover's minutes, any cost or any allowance.
+9. The seconds of the readings never put a stop into unbroken weaving.
 
 ## Other rules
 - A loom that runs before the approval is on trial, even if that cloth is later sold.
 - Very long waits count, even when a loom stood for want of an order, since the logs don't say why it stood.
-- Times are the mill's wall clock, with no zones or clock changes. Seconds only put counter readings in order. Picks between two readings in one minute count with the next pair's, or in that minute if the loom then stood.
+- Times are the mill's wall clock, with no zones or clock changes. Seconds are dropped, except in counters.csv. `--max-gap` goes by the minutes in which two readings were taken.
+- If a minute's first reading isn't on the minute, the count at the minute's start is estimated. The picks since the reading before are spread evenly, and the count is rounded up to a whole pick. That count then stands for the minute's readings in every other rule. The minute's own picks count with the next pair's, or in that minute if the loom then stood or the log ended.
+- Where readings show no rise for a minute or more, the weaving before is taken to end on the minute if that's up to 30 seconds earlier. The weaving after is taken to begin on the minute if that's less than 30 seconds later. There's also an estimate at the first whole minute of a loom's log.
+- For an estimate, picks are spread over open time alone, unless there's none or the loom wove on while closed. It did if the highest pace of the two pairs of readings on each side is at least as near to this pair's pace by the clock as either is to its pace in open time.
+- An estimate gets the benefit of the doubt: one pick in reaching half speed, and that pick and one minute's shortfall in the time lost with the crew there. Neither counts as cloth.
 - Names match whatever their case, and I, İ, ı and i count as one letter. `red` is accepted for `ret`.
 - Identical rows count once. Different readings of a loom at one time, different changes in one minute (even if one would be a repeat), and different details for one style are refused.
 - A style that isn't in styles.csv is refused. So is a visit or a verdict for a loom that has neither readings nor changes.

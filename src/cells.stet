@@ -23,8 +23,10 @@ fn parse_clock(text: Str) -> time.TimeOfDay? {
 
 pub fn minute_of(moment: Moment) -> Minute { moment.ms().floor_div(60_000) }
 
+pub fn start_of(minute: Minute) -> Moment { Moment.from_seconds(minute * 60) }
+
 pub fn format_minute(minute: Minute) -> Text {
-  moment = Moment.from_seconds(minute * 60)
+  moment = start_of(minute)
   clock = time.time_of_day(moment)
   "{time.date(moment)} {clock.hour.zero_pad(2)}:{clock.minute.zero_pad(2)}"
 }

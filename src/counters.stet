@@ -11,10 +11,11 @@ pub type Percent = Int where 0 <= it <= 100
 const least_pace = 50
 const most_pace = 200
 
-pub data Reading { at: Minute, count: Size }
+pub data Reading { at: Minute, count: Size, is_estimate: Bool = false }
 
-// A time in which the loom mostly ran.
-pub data Stretch { period: Period, pace: Percent }
+// A time in which the loom mostly ran. `doubt` is how much time it may only seem to have lost
+// because its counts are estimates, in hundredths of a minute.
+pub data Stretch { period: Period, pace: Percent, doubt: Int = 0 }
 
 // In hundredths of a minute at full speed.
 pub spec fn cloth_in(stretches: [Stretch], period: Period) -> Int {
@@ -26,7 +27,12 @@ pub spec fn cloth_in(stretches: [Stretch], period: Period) -> Int {
 }
 
 // From one reading to the next.
-type Interval { period: Period, picks: Int } where period.start < period.end, picks >= 0
+type Interval {
+  period: Period,
+  picks: Int,
+  is_estimated: Bool = false,   // the count at one end or both
+  starts_unread: Bool = false,  // the earlier reading was taken in the minute before
+} where period.start < period.end, picks >= 0
 
 pub type Counter { intervals: List<Interval> }
   claim every i in 1..@intervals.size { @intervals[i - 1].period.end == @intervals[i].period.start }
@@ -93,7 +99,7 @@ pub fn Counter.new(readings: [Reading]) -> Counter {
     }
   }
 
-  var intervals = List<Interval>(), picks = 0
+  var intervals = List<Interval>(), picks = 0, is_estimated = false
   for i in 1..readings.size {
     invariant if intervals.last() is some(last) { last.period.end == readings[i - 1].at }
     invariant every k in 0..i {
@@ -106,18 +112,25 @@ pub fn Counter.new(readings: [Reading]) -> Counter {
     was_reset = later.count < earlier.count
     woven = if was_reset { later.count } else { later.count - earlier.count }
     picks = picks.checked_add(woven) else fail TooManyPicks { position: i }
+    is_estimated = is_estimated or earlier.is_estimate or later.is_estimate
 
     // What's woven between two readings in one minute is carried into the next interval. If the
     // loom then stood, that interval is just the one minute.
     if earlier.at != later.at {
       period = Period { start: earlier.at, end: later.at }
       end = if picks > 0 and woven == 0 { period.start + 1 } else { period.end }
-      intervals.push(Interval { period: Period { ..period, end }, picks })
+      intervals.push(Interval {
+        period: Period { ..period, end },
+        picks,
+        is_estimated,
+        starts_unread: earlier.is_estimate,
+      })
+
       if end < period.end {
         intervals.push(Interval { period: Period { ..period, start: end }, picks: 0 })
       }
 
-      picks = 0
+      (picks, is_estimated) = (0, false)
     }
   }
 
@@ -218,7 +231,9 @@ pub fn Counter.has_gap(
 ) -> Bool {
   (first, end) = @positions(window)
   @intervals[first..end].any(interval => {
-    interval.picks > 0 and total_minutes(interval.weaving_time(speed, closures)) > max_gap
+    start = interval.period.start - if interval.starts_unread { 1 } else { 0 }
+    as_read = Interval { ..interval, period: Period { ..interval.period, start } }
+    interval.picks > 0 and total_minutes(as_read.weaving_time(speed, closures)) > max_gap
   })
 }
 
@@ -259,7 +274,16 @@ fn Interval.find_stretches(
   found.clear()
   parts = @weaving_time(speed, closures)
   exact_pace = @pace(parts, speed)
-  if exact_pace < least_pace or exact_pace > most_pace { return }
+
+  // Estimates can be a pick short, and a minute further apart than their readings were. Neither may
+  // make a stop, though only the picks that were counted are cloth.
+  best_pace = if @is_estimated and @picks > 0 {
+    @pace(parts, speed, extra_picks: 1)
+  } else {
+    exact_pace
+  }
+
+  if best_pace < least_pace or exact_pace > most_pace { return }
 
   pace = Int(min(exact_pace, 100))
   for at, part in parts {
@@ -268,7 +292,13 @@ fn Interval.find_stretches(
     }
 
     period = part.overlap(window) else continue
-    found.push(Stretch { period, pace })
+    doubt = if @is_estimated {
+      period.minutes() * (Int(min(best_pace, 100)) - pace) + 100 - pace
+    } else {
+      0
+    }
+
+    found.push(Stretch { period, pace, doubt })
   }
 }
 
@@ -287,6 +317,6 @@ fn Interval.running_minutes(self, speed: Speed) -> Int {
   @picks / speed + if rest >= speed - rest { 1 } else { 0 }
 }
 
-fn Interval.pace(self, parts: [Period], speed: Speed) -> i128 {
-  i128(@picks) * 100 / (i128(speed) * total_minutes(parts))
+fn Interval.pace(self, parts: [Period], speed: Speed, extra_picks: Int = 0) -> i128 {
+  (i128(@picks) + extra_picks) * 100 / (i128(speed) * total_minutes(parts))
 }

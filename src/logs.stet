@@ -1,10 +1,11 @@
 // Loads a folder of logs. Rows may come in any order, and may be repeated.
 import io
 import ./cells { minute_of }
-import ./counters { Counter, Reading, Speed }
+import ./counters { Counter, Speed }
 import ./mill { Change, Loom, Mill, Style }
 import ./periods { Period, Timeline }
 import ./quality { Verdicts }
+import ./readings { LoggedReading, in_whole_minutes }
 import ./sheets { InvalidLog, Row, each_row }
 import ./visits { crew_time }
 
@@ -17,7 +18,6 @@ type LoomLog {
   visits: List<Period> = [],
 }
 
-type LoggedReading { line: Int, at: Moment, count: Size }
 type LoggedChange { line: Int, change: Change }
 
 pub fn load(folder: Path) -> Mill {
@@ -127,6 +127,8 @@ fn LoomLog.put_in_order(edit self) {
     }
   }
 
+  @readings.dedup_by(reading => reading.at)
+
   @changes.sort_by(logged => logged.change.at)
   @changes.dedup_by(logged => logged.change)
   for i in 1..@changes.size {
@@ -139,11 +141,11 @@ fn LoomLog.put_in_order(edit self) {
 
 // The rows have been put in order.
 fn LoomLog.loom(self, closures: Timeline) -> Loom {
-  readings = @readings.map(logged => Reading { at: minute_of(logged.at), count: logged.count })
-  counter = Counter(readings) catch too_many {
+  by_minute = in_whole_minutes(@readings, closures)
+  counter = Counter(by_minute.map(((_, reading)) => reading)) catch too_many {
     fail InvalidLog {
       file: "counters.csv",
-      line: @readings[too_many.position].line,
+      line: by_minute[too_many.position].0,
       message: "this loom's picks in this minute are too large",
     }
   }

@@ -186,3 +186,54 @@ test "an hour's cloth is steady on any seconds, and a second less isn't" (seed: 
   counts.push((1s * length, length * 500 / 60))
   expect ending(load_counts(counts, visits: [(0s, 3h)])) == expected
 }
+
+// Readings at these seconds, of a loom that weaves at full speed in these spells.
+fn counts_at(seconds: [Int], spells: [(Int, Int)]) -> List<(Duration, Int)> {
+  seconds.map(at => {
+    (1s * at, spells.sum(((start, end)) => at.clamp(start, end) - start) * 500 / 60)
+  })
+}
+
+test "a stop that the readings show parts two trials, on whatever second it begins" {
+  stop = 2400 + each(0..60)
+  (length, is_attended) = each((60, true), (360, false))
+  (before, after) = (each(60, 600), each(60, 600))
+  seconds = List.filled_by(2400 / before + 2, i => stop - i * before)
+    + List.filled_by(2400 / after + 2, i => stop + length + i * after)
+  counts = counts_at(seconds, [(0, stop), (stop + length, stop + length + 2400)])
+  visits: List<(Duration, Duration)> = if is_attended { [(0s, 3h)] } else { [] }
+  expect ending(load_counts(counts, visits)) == "not_steady"
+}
+
+test "an adjustment between two readings parts two trials, on whatever second they fall" {
+  (second, step) = (each(0..60), each(900, 1800))
+  seconds = List.filled_by(10, i => second + i * step)
+  counts = counts_at(seconds, [(second, 2000), (2360, 5400)])
+  expect ending(load_counts(counts, visits: [(0s, 3h)])) == "not_steady"
+}
+
+test "seconds don't change how far apart readings may be" {
+  start = each(0..60)
+  (apart, expected) = each((1800, if start > 30 { "1" } else { "0" }), (1860, "counter_gap"))
+  seconds = [0, apart, apart + 1200, apart + 2400].map(after => start + after)
+  expect ending(load_counts(counts_at(seconds, [(start, 9000)]))) == expected
+}
+
+test "the cloth of a run's last part of a minute counts, whether the log ends or the loom stands" {
+  var counts: List<(Duration, Int)> = [(0s, 0), (30m, 14_250), (60m, 28_500), (63m + 48s, 30_305)]
+  if each(true, false) { counts.push((5h, 30_305)) }
+  expect ending(load_counts(counts)) == "0"
+}
+
+test "on whatever seconds trials and readings fall, a short trial ends nothing" (seed: u32) {
+  var rng = random.new(seed), spells = List<(Int, Int)>(), start = 60 + rng.below(600)
+  step = 60 * [1, 2, 5, 10, 25][rng.below(5)]
+  for _ in 0..3 {
+    end = start + 3599 - [0, rng.below(1800)][rng.below(2)]
+    spells.push((start, end))
+    start = end + step + 8 * 60  // A stop of this length always shows in the readings.
+  }
+
+  seconds = List.filled_by(start / step + 2, i => i * step + rng.below(60))
+  expect ending(load_counts(counts_at(seconds, spells))) == "not_steady"
+}
