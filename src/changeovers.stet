@@ -200,8 +200,27 @@ fn rebuild_loom(loom: Loom, closures: Timeline, rules: Rules) -> List<Changeover
 // For each of a loom's logged changes, in order, why it changed nothing, or none if it's a real
 // one.
 fn reasons_to_pass_over(changes: [Change], closures: Timeline) -> List<Reason?> {
+  claim result.size == changes.size
+
+  // No change is lost as a repeat unless the last real one was the same.
+  claim every j in 0..changes.size {
+    if result[j] == :repeat {
+      any i in 0..j {
+        result[i] is none
+          and changes[i].old_style == changes[j].old_style
+          and changes[i].new_style == changes[j].new_style
+          and every k in i + 1..j { result[k] is not none }
+      }
+    }
+  }
+
   var reasons = List<Reason?>(), previous: Size? = none
   for at, change in changes {
+    invariant reasons.size == at
+    invariant if previous is some(i) {
+      i < at and reasons[i] is none and every k in i + 1..at { reasons[k] is not none }
+    }
+
     if change.new_style == change.old_style {
       reasons.push(:same_style)
     } else if previous is some(i) and repeats(change, changes[i], closures) {

@@ -10,8 +10,17 @@ pub data LoggedReading { line: Int, at: Moment, count: Size }
 type Weaving { start: Moment, end: Moment }
 
 // Each reading in its own minute, with estimates in between. Each comes with its line, which for an
-// estimate is the next reading's. The logged readings are in order, and no two are at one time.
+// estimate is the next reading's.
 pub fn in_whole_minutes(logged: [LoggedReading], closures: Timeline) -> List<(Int, Reading)> {
+  require every i in 1..logged.size { logged[i - 1].at < logged[i].at }
+
+  // Readings that are all on whole minutes stay just as they are.
+  claim if logged.all(each => each.at.micros() % 60_000_000 == 0) {
+    result == logged.map(each => (each.line, Reading { at: minute_of(each.at), count: each.count }))
+  }
+
+  prove every i in 0..logged.size { logged[0].at <= logged[i].at }
+
   var found = List<(Int, Reading)>()
   for i, reading in logged {
     at = minute_of(reading.at)
