@@ -2,9 +2,6 @@
 
 ## Open questions
 - Should readings taken during a closure be able to tip the rule on earlier work? The minutes run between two readings are put next to the busier neighboring pair, and an idle pair in a closure counts as a neighbor. That can turn a few minutes of waiting into work, which in a close case decides whether a change is measured. No changeover gets longer, but the averages can move. The alternative is to pass over such pairs, which would change some of today's work and waiting minutes.
-- Can a loom go to a style that's over twice as fast, or should rule 5 outweigh overtime there? Where a closure falls between two readings, picks that are more than twice what a style would weave in the open part are read as its overtime. A counter fault looks the same, and so does a much faster style's cloth. If the readings are more than `--max-gap` apart, a changeover that begins or ends by them is left out. If they're closer, a short closure can still change its minutes. The alternative is to count overtime only between readings that are both in closed time. Reading the counters at closing and at opening avoids it.
-- Are counters read as rarely as every half hour? Then a quick setup and its first trial can hide in the old style's last run, so that 100 minutes come out as 60. The alternative is to end that run, like the new style's, wherever the crew was there and the loom lost time. That would also cut it short when the crew prepares beside a slow loom.
-- Are counters reset while looms run, as at each shift? The picks since the last reading are lost, which can look like a stop and make a changeover longer. The alternative is to leave such a changeover out.
 
 ## Rules that must always hold
 1. A short trial run never ends a changeover.

@@ -109,7 +109,7 @@ fn period_in(row: Row) -> Period {
 // Puts the rows in order of time. Two that differ at the same time have no order, so they're
 // refused.
 fn LoomLog.put_in_order(edit self) {
-  // Only repeats are dropped.
+  // Only identical rows are dropped.
   claim every change: Change {
     @changes.any(logged => logged.change == change)
       == (old @changes).any(logged => logged.change == change)
