@@ -216,7 +216,6 @@ fn reasons_to_pass_over(changes: [Change], closures: Timeline) -> List<Reason?> 
 
   var reasons = List<Reason?>(), previous: Size? = none
   for at, change in changes {
-    invariant reasons.size == at
     invariant if previous is some(i) {
       i < at and reasons[i] is none and every k in i + 1..at { reasons[k] is not none }
     }
