@@ -21,7 +21,7 @@
 - If a minute's first reading isn't on the minute, the count at the minute's start is estimated. The picks since the reading before are spread evenly, and the count is rounded up to a whole pick. That count then stands for the minute's readings in every other rule. The minute's own picks count with the next pair's, or in that minute if the loom then stood or the log ended.
 - Where readings show no rise for a minute or more, the weaving before is taken to end on the minute if that's up to 30 seconds earlier. The weaving after is taken to begin on the minute if that's less than 30 seconds later. There's also an estimate at the first whole minute of a loom's log.
 - For an estimate, picks are spread over open time alone, unless there's none or the loom wove on while closed. It did if the highest pace of the two pairs of readings on each side is at least as near to this pair's pace by the clock as either is to its pace in open time.
-- An estimate gets the benefit of the doubt: one pick in reaching half speed, and that pick and one minute's shortfall in the time lost with the crew there. Neither counts as cloth.
+- An estimate gets the benefit of the doubt: one pick in reaching half speed, and that pick and one minute's shortfall in the time lost with the crew there. Neither counts as cloth. Nor do the picks that an estimate takes over from a pair of readings that's two minutes or more apart and no part of a run, unless that pair is left with none.
 - Names match whatever their case, and I, İ, ı and i count as one letter. `red` is accepted for `ret`.
 - Identical rows count once. Different readings of a loom at one time, different changes in one minute (even if one would be a repeat), and different details for one style are refused.
 - A style that isn't in styles.csv is refused. So is a visit or a verdict for a loom that has neither readings nor changes.

@@ -30,9 +30,10 @@ pub spec fn cloth_in(stretches: [Stretch], period: Period) -> Int {
 type Interval {
   period: Period,
   picks: Int,
+  borrowed: Size = 0,           // the picks that an estimate took from before the earlier reading
   is_estimated: Bool = false,   // the count at one end or both
   starts_unread: Bool = false,  // the earlier reading was taken in the minute before
-} where period.start < period.end, picks >= 0
+} where period.start < period.end, picks >= borrowed
 
 pub type Counter { intervals: List<Interval> }
   claim every i in 1..@intervals.size { @intervals[i - 1].period.end == @intervals[i].period.start }
@@ -99,7 +100,7 @@ pub fn Counter.new(readings: [Reading]) -> Counter {
     }
   }
 
-  var intervals = List<Interval>(), picks = 0, is_estimated = false
+  var intervals = List<Interval>(), picks = 0, borrowed: Size = 0, is_estimated = false
   for i in 1..readings.size {
     invariant if intervals.last() is some(last) { last.period.end == readings[i - 1].at }
     invariant every k in 0..i {
@@ -113,6 +114,7 @@ pub fn Counter.new(readings: [Reading]) -> Counter {
     woven = if was_reset { later.count } else { later.count - earlier.count }
     picks = picks.checked_add(woven) else fail TooManyPicks { position: i }
     is_estimated = is_estimated or earlier.is_estimate or later.is_estimate
+    if earlier.is_estimate and earlier.at == later.at { borrowed = woven }
 
     // What's woven between two readings in one minute is carried into the next interval. If the
     // loom then stood, that interval is just the one minute.
@@ -122,6 +124,7 @@ pub fn Counter.new(readings: [Reading]) -> Counter {
       intervals.push(Interval {
         period: Period { ..period, end },
         picks,
+        borrowed,
         is_estimated,
         starts_unread: earlier.is_estimate,
       })
@@ -130,7 +133,7 @@ pub fn Counter.new(readings: [Reading]) -> Counter {
         intervals.push(Interval { period: Period { ..period, start: end }, picks: 0 })
       }
 
-      (picks, is_estimated) = (0, false)
+      (picks, borrowed, is_estimated) = (0, 0, false)
     }
   }
 
@@ -174,7 +177,17 @@ pub fn Counter.stretches_where(
         <= picks_in(@intervals[..first + at], period.start, period.end) * 100
     }
 
-    interval.find_stretches(edit own, window, speed, closures)
+    // Picks that were borrowed from minutes with a stop in them may be an earlier trial's.
+    var unsure: Size = 0
+    if interval.borrowed > 0
+        and @intervals.get(first + at - 1) is some(lender)
+        and lender.picks > 0
+        and lender.period.minutes() > 1 {
+      lender.find_stretches(edit own, lender.period, speed, closures)
+      if own.is_empty() or not keep(own) { unsure = interval.borrowed }
+    }
+
+    interval.find_stretches(edit own, window, speed, closures, unsure)
     if keep(own) { found.extend(own) }
   }
 
@@ -252,13 +265,16 @@ fn Counter.positions(self, window: Period) -> (Int, Int) {
 }
 
 // Replaces what's in `found`. A year has millions of intervals, so they share one list.
+// The `unsure` picks show that the loom ran, but aren't cloth.
 fn Interval.find_stretches(
   self,
   edit found: List<Stretch>,
   window: Period,
   speed: Speed,
   closures: Timeline,
+  unsure: Size = 0,
 ) {
+  require unsure <= @picks
   claim every stretch in found {
     window.has(stretch.period.start)
       and window.includes(stretch.period)
@@ -285,7 +301,8 @@ fn Interval.find_stretches(
 
   if best_pace < least_pace or exact_pace > most_pace { return }
 
-  pace = Int(min(exact_pace, 100))
+  sure_pace = if unsure > 0 { @pace(parts, speed, extra_picks: -unsure) } else { exact_pace }
+  pace = Int(min(sure_pace, 100))
   for at, part in parts {
     invariant every period: Period {
       cloth_in(found, period) <= parts[..at].sum(each => each.end - each.start) * pace
@@ -293,7 +310,8 @@ fn Interval.find_stretches(
 
     period = part.overlap(window) else continue
     doubt = if @is_estimated {
-      period.minutes() * (Int(min(best_pace, 100)) - pace) + 100 - pace
+      best = Int(min(best_pace, 100))
+      period.minutes() * (best - pace) + 100 - best
     } else {
       0
     }

@@ -237,3 +237,11 @@ test "on whatever seconds trials and readings fall, a short trial ends nothing" 
   seconds = List.filled_by(start / step + 2, i => i * step + rng.below(60))
   expect ending(load_counts(counts_at(seconds, spells))) == "not_steady"
 }
+
+// The first pair of readings has an earlier trial and then a stop, or an adjustment that it hides.
+test "an estimate doesn't make up a trial's last second from the trial before it" {
+  earlier = each(2500, 9000)
+  later = [(1555, 0), (3056, 6433), (4527, 18_692), (6022, 29_992), (7505, 29_992)]
+  counts = [(0s, 0)] + later.map(((second, picks)) => (1s * second, earlier + picks))
+  expect ending(load_counts(counts, visits: [(18m, 25m)])) == "not_steady"
+}
