@@ -169,7 +169,7 @@ pub fn Counter.stretches_where(
     cloth_in(result, period) * speed <= @picks_around(period.start, period.end) * 100
   }
 
-  var found = List<Stretch>(), own = List<Stretch>()
+  var found = List<Stretch>(), own = List<Stretch>(), was_running = false
   (first, end) = @positions(window)
   for at, interval in @intervals[first..end] {
     invariant every period: Period {
@@ -179,7 +179,8 @@ pub fn Counter.stretches_where(
 
     // Picks that were borrowed from minutes with a stop in them may be an earlier trial's.
     var unsure: Size = 0
-    if interval.borrowed > 0
+    if not was_running
+        and interval.borrowed > 0
         and @intervals.get(first + at - 1) is some(lender)
         and lender.picks > 0
         and lender.period.minutes() > 1 {
@@ -188,7 +189,8 @@ pub fn Counter.stretches_where(
     }
 
     interval.find_stretches(edit own, window, speed, closures, unsure)
-    if keep(own) { found.extend(own) }
+    was_running = not own.is_empty() and keep(own)
+    if was_running { found.extend(own) }
   }
 
   found

@@ -61,7 +61,11 @@ pub fn load(folder: Path) -> Mill {
 
   for _, edit log in looms { log.put_in_order() }
   closures = load_closures(folder)
-  Mill { looms: looms.map((_, log) => log.loom(closures)), closures }
+
+  // The rows take most of the memory, so each loom's are freed as soon as they've been used.
+  var loaded = List<Loom>()
+  for _, log in take looms { loaded.push(log.loom(closures)) }
+  Mill { looms: loaded, closures }
 }
 
 fn load_styles(folder: Path) -> Map<Text, Style> {
