@@ -1,7 +1,7 @@
 # Notes
 
 ## Open questions
-- Should readings taken during a closure be able to tip the rule on earlier work? The minutes run between two readings are put next to the busier neighboring pair, and an idle pair in a closure counts as a neighbor. That can turn a few minutes of waiting into work, which in a close case decides whether a change is measured. No changeover gets longer, but the averages can move. The alternative is to pass over such pairs, which would change some of today's work and waiting minutes.
+None.
 
 ## Rules that must always hold
 1. A short trial run never ends a changeover.
@@ -13,6 +13,8 @@
 7. A visit left open over a whole closure gives the same answers as one that's signed off at closing and signed on again at opening.
 8. Logging a change again as a repeat never alters any changeover's minutes, any cost or any allowance.
 9. The seconds of the readings never put a stop into unbroken weaving.
+10. Every order appears once in the schedule. The open minutes from START to its Done are exactly its loom's allowances and weaving minutes up to and including it.
+11. The schedule never invents a changeover's minutes. They're the plan's or the planner's, and no time is shown that depends on an unknown one.
 
 ## Other rules
 - A loom that runs before the approval is on trial, even if that cloth is later sold.
@@ -29,6 +31,7 @@
 - Between two readings, a loom is in a run if it wove at least half of what the style's speed would give. More than twice that is a fault of the counter, and leaves out the changeover that it falls in.
 - If the crew was there, and the loom lost more than `--max-stop` minutes between two readings, that time is no part of the new style's steady run. The minutes on both sides of a closure are judged together, and only those in which the cloth stood approved.
 - Trial minutes are the picks divided by the new style's speed, rounded to the nearest minute for each pair of readings, with a half going up. They fall in closed time only if the mill was closed all the time between the two, or the picks are more than twice what the faster of the two styles would weave in the open part.
+- The minutes run between two readings are put next to the busier neighboring pair, passing over pairs that lie wholly in a closure and show no picks. They come first if the neighbors tie, or if one side has none left.
 - A rejection stands until the next approval, and outweighs one in the same minute. It ends a run of either style, however soon the cloth is approved again. Once a run is steady, a rejection doesn't reopen its changeover.
 - The old style needs a good run that's steady by the minute of the change's logged time, with the cloth between two readings spread evenly. Later short runs that begin before that time are good cloth too, until the crew attends a stop. A visit doesn't count there if the old style is approved between it and the logged time.
 - A change that's logged while the new style stands approved, but isn't steady yet, counts as logged at that approval.
@@ -38,3 +41,8 @@
 - Work is the loom's minutes, and not each person's.
 - Costs are fitted by least squares, and a negative one is shown as it is. An allowance is never added up to negative work, waiting or trial: it's then the kind's own average, or unknown.
 - A change that was made in every changeover shares its cost with the base. One that always came on top of another has a note, and has its own cost if the measured kinds determine it.
+- Two rows of orders.csv are identical if they mean the same, however their names, numbers and times are written. A blank allow isn't the same as 0.
+- Due and allow are absent if the first line doesn't name them. As in any log, a row with too few cells is refused, and so is a number above 2^56.
+- The schedule's allowances come from all the logs, including changes after START.
+- An order that would only pass the year 9999 with "8 in 10" changeovers isn't refused. If it has a due and isn't late, it's at risk.
+- Only `schedule` takes `--efficiency`.
