@@ -217,12 +217,12 @@ pub fn Counter.running(
       every minute in period.start..period.end { @rose_around(minute) }
     }
 
-    is_starting_up =
-      0 < i < @intervals.size - 1 and @intervals[i + 1].picks > @intervals[i - 1].picks
+    // Only a pair that ran looks for its neighbors, so a long closure is passed over just twice.
+    var left = @intervals[i].running_minutes(speed)
+    is_starting_up = left > 0 and @is_busier_after(i, closures)
     var parts = @intervals[i].weaving_time(top_speed, closures)
     if is_starting_up { parts.reverse() }
 
-    var left = @intervals[i].running_minutes(speed)
     for part in parts {
       invariant left >= 0 and (left == 0 or @intervals[i].picks > 0)
 
@@ -234,6 +234,14 @@ pub fn Counter.running(
   }
 
   Timeline(found)
+}
+
+// Whether the interval has a neighbor on each side, and the later one has more picks.
+fn Counter.is_busier_after(self, at: Int, closures: Timeline) -> Bool {
+  earlier = @intervals[..at].last_where(each => not each.is_shut_down(closures)) else return false
+  later =
+    @intervals[at + 1..].first_where(each => not each.is_shut_down(closures)) else return false
+  later.picks > earlier.picks
 }
 
 // Whether the loom wove in the window between readings that are too far apart to say when.
@@ -329,6 +337,11 @@ fn Interval.weaving_time(self, speed: Speed, closures: Timeline) -> List<Period>
 
   open = closures.outside(@period)
   if open.is_empty() or @pace(open, speed) > most_pace { [@period] } else { open }
+}
+
+// A loom that stands while the mill is closed shows nothing of how busy it was.
+fn Interval.is_shut_down(self, closures: Timeline) -> Bool {
+  @picks == 0 and closures.outside(@period).is_empty()
 }
 
 // To the nearest minute, with a half going up, so that inching a loom isn't running it.

@@ -40,6 +40,48 @@ test "a few picks are a few minutes of running, next to the busier neighbor" {
   expect loom.running(day, speed, speed, always_open).periods == [period(55, 63)]
 }
 
+// When the loom ran from minute 100 to 130.
+fn running_at_100(readings: [(Minute, Size)], closures: [(Minute, Minute)]) -> List<Period> {
+  window = period(100, 130)
+  counter(readings).running(window, speed, speed, timeline(closures)).inside(window)
+}
+
+test "a pair that's wholly in a closure and shows no picks is no neighbor" {
+  slowing: List<(Minute, Size)> = [
+    (10, 0),
+    (40, 3000),
+    (70, 3000),
+    (100, 3000),
+    (130, 3500),
+    (160, 4500),
+  ]
+  expect running_at_100(slowing, [(40, 100)]) == [period(100, 105)]
+  expect running_at_100(slowing, [each((41, 100), (40, 99))]) == [period(125, 130)]
+
+  starting: List<(Minute, Size)> = [
+    (70, 0),
+    (100, 1000),
+    (130, 1500),
+    (160, 1500),
+    (190, 1500),
+    (220, 4500),
+  ]
+  expect running_at_100(starting, [(130, 190)]) == [period(125, 130)]
+  expect running_at_100(starting, [each((131, 190), (130, 189))]) == [period(100, 105)]
+}
+
+test "one pick makes a pair in a closure a neighbor" {
+  expect running_at_100([(10, 0), (40, 3000), (100, 3001), (130, 3501), (160, 4501)], [(40, 100)])
+    == [period(125, 130)]
+}
+
+test "a pair with only idle closed ones on one side is like a log's first or last" {
+  expect running_at_100([(40, 0), (100, 0), (130, 500), (160, 3500)], [(40, 100)])
+    == [period(100, 105)]
+  expect running_at_100([(70, 0), (100, 0), (130, 500), (160, 500)], [(130, 160)])
+    == [period(100, 105)]
+}
+
 test "readings may be far apart while the loom stands" {
   expect not counter([(0, 5), (600, 5)]).has_gap(day, speed, always_open, 30)
   expect not counter([(0, 5), (30, 6)]).has_gap(day, speed, always_open, 30)

@@ -61,13 +61,10 @@ test "closures that move everything after them later leave the plan as it was" (
   expect Plan(samples_in(closed)) == Plan(samples_in(logs))
 }
 
-// The added readings can move a trial's minutes within the time between two others, and so between
-// work, waiting and trial. That can tip the rule on earlier work, and the loom's later changes are
-// then searched from another time.
-test "nor does a changeover take longer if the counter is read all through a closure" (seed: u32) {
+// Drawn logs, and the same with closures all through which the standing counter is read.
+fn draw_read_closures(seed: u32) -> (Logs, Logs) {
   var rng = random.new(seed)
-  read_every = [1, 5, 15, 30][rng.below(4)]
-  logs = draw_logs(edit rng, read_every)
+  logs = draw_logs(edit rng, [1, 5, 15, 30][rng.below(4)])
   var closed = copy logs
   for index, last in reverse logs.readings {
     if rng.below(logs.readings.size) >= 10 { continue }
@@ -77,13 +74,24 @@ test "nor does a changeover take longer if the counter is read all through a clo
     }
   }
 
-  (found, expected) = (changeovers_in(closed), changeovers_in(logs))
-  for i in 0..expected.size {
-    is_tipped = [found[i], expected[i]].count(one => one.outcome == :left_out(:earlier_work)) == 1
-    if is_tipped and read_every > 1 { break }
-    expect samples_of([found[i]]).map(one => (one.kind, one.minutes.total()))
-      == samples_of([expected[i]]).map(one => (one.kind, one.minutes.total()))
-  }
+  (logs, closed)
+}
+
+// Each change's kind and its work, waiting and trial minutes, or none if it was left out.
+fn sample_by_change(logs: Logs) -> List<Sample?> {
+  changeovers_in(logs).map(changeover => samples_of([changeover]).first())
+}
+
+test "reading a standing counter through closures alters neither what's measured nor its minutes" (
+  seed: u32,
+) {
+  (logs, closed) = draw_read_closures(seed)
+  expect sample_by_change(closed) == sample_by_change(logs)
+}
+
+test "readings in a closure don't tip the rule on earlier work, where 3 minutes would" {
+  (logs, closed) = draw_read_closures(128)
+  expect sample_by_change(closed) == sample_by_change(logs)
 }
 
 test "a fast style's last cloth before a closure isn't overtime on a slow one" {
