@@ -20,6 +20,8 @@ type LoomLog {
 
 type LoggedChange { line: Int, change: Change }
 
+pub const unknown_loom = "isn't in counters.csv or changes.csv"
+
 pub fn load(folder: Path) -> Mill {
   styles = load_styles(folder)
   var looms = Map<Text, LoomLog>()
@@ -42,9 +44,8 @@ pub fn load(folder: Path) -> Mill {
   })
 
   // Skipping a mistyped loom in these two would lose a rejection, or turn work into waiting.
-  unknown = "isn't in counters.csv or changes.csv"
   each_row(folder, "approvals.csv", ["loom", "time", "style", "result"], row => {
-    edit loom = looms.get(row.key(0)) else fail row.invalid_cell(0, unknown)
+    edit loom = looms.get(row.key(0)) else fail row.invalid_cell(0, unknown_loom)
     edit verdicts = loom.verdicts.get_or_insert(style_in(row, 2, styles).name, Verdicts {})
     at = minute_of(row.time(1))
     match row.key(3) {
@@ -55,7 +56,7 @@ pub fn load(folder: Path) -> Mill {
   })
 
   each_row(folder, "visits.csv", ["start", "end", "loom"], row => {
-    edit loom = looms.get(row.key(2)) else fail row.invalid_cell(2, unknown)
+    edit loom = looms.get(row.key(2)) else fail row.invalid_cell(2, unknown_loom)
     loom.visits.push(period_in(row))
   })
 
@@ -65,7 +66,7 @@ pub fn load(folder: Path) -> Mill {
   // The rows take most of the memory, so each loom's are freed as soon as they've been used.
   var loaded = List<Loom>()
   for _, log in take looms { loaded.push(log.loom(closures)) }
-  Mill { looms: loaded, closures }
+  Mill { looms: loaded, closures, styles }
 }
 
 fn load_styles(folder: Path) -> Map<Text, Style> {
@@ -93,11 +94,11 @@ fn load_closures(folder: Path) -> Timeline {
   Timeline(closures)
 }
 
-fn style_in(row: Row, column: Size, styles: Map<Text, Style>) -> Style {
+pub fn style_in(row: Row, column: Size, styles: Map<Text, Style>) -> Style {
   styles.get(row.key(column)) else fail row.invalid_cell(column, "isn't in styles.csv")
 }
 
-fn count_in(row: Row, column: Size) -> Size {
+pub fn count_in(row: Row, column: Size) -> Size {
   number = row.text(column).parse_digits(10)
     else fail row.invalid_cell(column, "isn't a count in plain digits")
   Size.of(number) else fail row.invalid_cell(column, "is too large")

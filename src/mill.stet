@@ -22,7 +22,11 @@ pub data Loom {
   crew: Timeline,                 // the visits, without their pauses
 } where every i in 1..changes.size { changes[i - 1].at < changes[i].at }
 
-pub data Mill { looms: List<Loom>, closures: Timeline }
+pub data Mill {
+  looms: List<Loom>,
+  closures: Timeline,
+  styles: Map<Text, Style> = Map(),  // by the key of the style's name
+}
 
 pub spec fn Mill.has_distinct_names(self) -> Bool {
   every j in 0..@looms.size {

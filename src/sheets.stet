@@ -11,21 +11,40 @@ pub fn InvalidLog.describe(self) -> Text {
 }
 
 // The cells that were asked for are numbered in the order in which they were asked for.
-pub type Row { file: Str, pub readonly line: Int, columns: [Str], positions: [Int], cells: [Text] }
+pub type Row { file: Str, pub readonly line: Int, columns: [Str], positions: [Int?], cells: [Text] }
 
 // The file may have other columns too, in any order.
 pub fn each_row(folder: Path, file: Str, columns: [Str], handle: fn(Row) fails InvalidLog) {
+  each_row_with(folder, file, columns, [], handle)
+}
+
+// The optional columns are numbered after the required ones.
+pub fn each_row_with(
+  folder: Path,
+  file: Str,
+  required: [Str],
+  optional: [Str],
+  handle: fn(Row) fails InvalidLog,
+) {
   var input = io.reader("{folder}/{file}")
   header = read_header(edit input)
     else fail InvalidLog { file, line: none, message: "the file is empty" }
   var reader = csv.named_line_reader_with(csv.Options {
-    separator: find_separator(header.utf8_lossy(), columns),
+    separator: find_separator(header.utf8_lossy(), required),
     // find_column refuses those that matter.
     header_rules: csv.HeaderRules { duplicate_names: :first },
   })
 
   for line in header.split('\n') { _ = is_row(reader.add_line(line), reader, file) }
-  positions = columns.map(column => find_column(reader.names, column, file))
+  columns = required + optional
+  positions = columns.map(column => {
+    position = find_column(reader.names, column, file)
+    if position is none and required.has(column) {
+      fail InvalidLog { file, line: 1, message: "no column is called {column}" }
+    }
+
+    position
+  })
 
   input.each_line(line => {
     if is_row(reader.add_line(line), reader, file) {
@@ -81,18 +100,24 @@ fn is_row(step: csv.LineResult, reader: csv.LineReader, file: Str) -> Bool {
   }
 }
 
-fn find_column(names: [Text], column: Str, file: Str) -> Int {
+fn find_column(names: [Text], column: Str, file: Str) -> Int? {
   keys = names.map(heading_key)
   if keys.count(key => key == column) > 1 {
     fail InvalidLog { file, line: 1, message: "two columns are called {column}" }
   }
 
   keys.find_where(key => key == column)
-    else fail InvalidLog { file, line: 1, message: "no column is called {column}" }
 }
 
+// An optional column that the file lacks is blank in every row.
+fn Row.cell(self, column: Size) -> Str {
+  if @positions[column] is some(position) { @cells[position] } else { "" }
+}
+
+pub fn Row.is_blank(self, column: Size) -> Bool { unicode.trim(@cell(column)).is_empty() }
+
 pub fn Row.text(self, column: Size) -> Str {
-  text = unicode.trim(@cells[@positions[column]])
+  text = unicode.trim(@cell(column))
   if text.is_empty() { fail @invalid("{@columns[column]} is blank") }
   text
 }
@@ -109,5 +134,5 @@ pub fn Row.invalid(self, message: Str) -> InvalidLog {
 }
 
 pub fn Row.invalid_cell(self, column: Size, problem: Str) -> InvalidLog {
-  @invalid("{@columns[column]} \"{@cells[@positions[column]]}\" {problem}")
+  @invalid("{@columns[column]} \"{@cell(column)}\" {problem}")
 }
