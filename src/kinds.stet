@@ -1,5 +1,5 @@
 // The kinds of fabric change.
-import ./mill { Change }
+import ./mill { Change, Style }
 
 // `base` is what every changeover takes, whatever else changes.
 pub type Part = base | yarn | width | pattern
@@ -12,12 +12,14 @@ pub data Parts {
   pattern: Bool = false,
 }
 
-pub fn kind_of(change: Change) -> Parts {
+pub fn kind_of(change: Change) -> Parts { kind_between(change.old_style, change.new_style) }
+
+pub fn kind_between(old_style: Style, new_style: Style) -> Parts {
   Parts {
     base: true,
-    yarn: change.old_style.yarn != change.new_style.yarn,
-    width: change.old_style.width != change.new_style.width,
-    pattern: change.old_style.pattern != change.new_style.pattern,
+    yarn: old_style.yarn != new_style.yarn,
+    width: old_style.width != new_style.width,
+    pattern: old_style.pattern != new_style.pattern,
   }
 }
 

@@ -18,6 +18,13 @@ pub data Cost {
 
 pub type Allowance = average(Minutes) | added_up(Minutes) | unknown
 
+pub fn Allowance.minutes(self) -> Minutes? {
+  match self {
+    :average(minutes) | :added_up(minutes) => minutes
+    :unknown => none
+  }
+}
+
 // `totals` has the open minutes of each changeover of this kind, shortest first.
 pub data Row { kind: Parts, totals: List<Int>, allowance: Allowance }
 
@@ -120,6 +127,10 @@ pub fn Plan.new(samples: [Sample]) -> Plan {
     costs: finest_groups(fit.seen).map(parts => cost_of(parts, fit, samples)),
     rows: kinds.all_sets().filter(parts => parts.base).map(kind => row_for(kind, fit, samples)),
   }
+}
+
+pub fn Plan.row(self, kind: Parts) -> read Row {
+  @rows.first_where(row => row.kind == kind) else panic("each kind has a row")
 }
 
 fn cost_of(parts: Parts, fit: Fit, samples: [Sample]) -> Cost {

@@ -4,10 +4,7 @@ import ./counters { Reading }
 import ./helpers { kind, sample }
 import ./made_up { Logs, draw_logs }
 
-fn row(samples: [Sample], initials: Str) -> Row {
-  Plan(samples).rows.first_where(each => each.kind == kind(initials))
-    else panic("each kind has a row")
-}
+fn row(samples: [Sample], initials: Str) -> Row { Plan(samples).row(kind(initials)) }
 
 fn work(minutes: Int) -> Minutes { Minutes { work: minutes, waiting: 0, trial: 0 } }
 
