@@ -58,3 +58,9 @@ pub fn Job.allow(self) -> Int? {
     :planned(allowance, _) => allowance.minutes()?.total()
   }
 }
+
+// The same, had the changeover taken its kind's "8 in 10" where that's longer. Given minutes stay.
+pub fn Job.slow_allow(self) -> Int? {
+  allow = try @allow()
+  if @basis is :planned(_, some(eight_in_ten)) { max(allow, eight_in_ten) } else { allow }
+}

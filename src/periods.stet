@@ -136,6 +136,23 @@ pub fn Timeline.last_minutes_outside(self, window: Period, minutes: Int) -> Peri
   window
 }
 
+// The earliest time, from `start` on, by which this many minutes outside the timeline have passed.
+// Returns none if that's after the year 9999.
+pub fn Timeline.after_minutes_outside(self, start: Minute, minutes: Int) -> Minute? {
+  require minutes >= 0
+
+  var left = minutes, now = start
+  while now < all_time.end {
+    if left == 0 { return now }
+    (is_inside, next) = @state_from(Period { ..all_time, start: now })
+    step = if is_inside { next - now } else { min(left, next - now) }
+    if not is_inside { left -= step }
+    now += step
+  }
+
+  none
+}
+
 pub fn total_minutes(periods: [Period]) -> Int {
   claim result == periods.sum(period => period.end - period.start)
 

@@ -36,3 +36,23 @@ test "going back by minutes outside stops as soon as there are enough" (
     expect Timeline(given).last_minutes_outside(window, minutes) == period(start, window.end)
   }
 }
+
+test "going on by minutes outside stops as soon as there are enough" (
+  pairs: List<(Early, Early)>,
+  start: Early,
+) {
+  given = pairs.map(between)
+  var end: Minute = start
+  for minutes in 0..=40 {
+    expect Timeline(given).after_minutes_outside(start, minutes) == end
+    while is_in(given, end) { end += 1 }
+    end += 1
+  }
+}
+
+test "no time is reached after the year 9999" {
+  end = all_time.end
+  expect timeline([]).after_minutes_outside(end - 10, 9) == end - 1
+  expect timeline([]).after_minutes_outside(end - 10, each(10, Int.max_value())) is none
+  expect timeline([(end - 5, end)]).after_minutes_outside(end - 10, 6) is none
+}
