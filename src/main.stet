@@ -1,29 +1,54 @@
-// Rebuilds loom changeovers from a folder of logs, and learns what each kind costs.
+// Rebuilds loom changeovers from a folder of logs, learns what each kind costs, and says when each
+// order will be done.
 import cli
 import io
 import system
+import unicode
+import ./cells { format_minute, minute_of, parse_time }
 import ./changeovers { Length, Rules }
+import ./jobs { Efficiency }
 import ./logs
+import ./orders
+import ./periods { Minute }
+import ./plan { Plan, samples_of }
 import ./report
+import ./schedule
 import ./sheets { InvalidLog }
 
 // Rebuilds loom changeovers from production and crew logs. FOLDER holds counters.csv, styles.csv,
 // changes.csv, approvals.csv, visits.csv and, if the mill ever closes, closed.csv.
 data Options {
-  steady: Length = 60,   // a run is steady once it has woven this many minutes' cloth
-  max_stop: Size = 5,    // a longer stop ends a run
-  max_gap: Length = 30,  // readings of a running loom may be this far apart
+  steady: Length = 60,      // a run is steady once it has woven this many minutes' cloth
+  max_stop: Size = 5,       // a longer stop ends a run
+  max_gap: Length = 30,     // readings of a running loom may be this far apart
+  efficiency: Efficiency?,  // schedule weaves at this percentage of full speed, or else at 100
   command: Command,
-}
+} where efficiency is none or command is :schedule(_, _), "only schedule takes --efficiency"
 
 type Command =
   | plan(folder: cli.File)  // estimate what each kind of change costs, and how long to allow
   | list(folder: cli.File)  // show each changeover, and where its minutes went
+  // say when each order in orders.csv will be done
+  | schedule(folder: cli.File, start: Start)
+
+type Start { minute: Minute }
+
+Start is Shown {
+  fn text(self) -> Text { format_minute(@minute) }
+}
+
+Start is FromText {
+  misfit = "must be like 2026-03-02 14:05 or 02.03.2026 14:05"
+  fn read(text: Str) -> Start? {
+    Start { minute: minute_of(try parse_time(unicode.trim(text))) }
+  }
+}
 
 Options is cli.Cli {
   steady as "--steady MINUTES",
   max_stop as "--max-stop MINUTES",
   max_gap as "--max-gap MINUTES",
+  efficiency as "--efficiency PERCENT",
   command as "COMMAND"
 }
 
@@ -32,7 +57,17 @@ fn run(options: Options) -> Text {
   match options.command {
     :plan(folder) => report.planning(changeovers.rebuild(logs.load(folder.path()), rules))
     :list(folder) => report.list(changeovers.rebuild(logs.load(folder.path()), rules))
+    :schedule(folder, start) =>
+      schedule_orders(folder.path(), start.minute, options.efficiency else 100, rules)
   }
+}
+
+fn schedule_orders(folder: Path, start: Minute, efficiency: Efficiency, rules: Rules) -> Text {
+  mill = logs.load(folder)
+  queues = orders.load(folder, mill)
+  rebuilt = changeovers.rebuild(mill, rules)
+  plan = Plan(samples_of(rebuilt))
+  report.scheduling(rebuilt, schedule.for_looms(queues, start, plan, efficiency, mill.closures))
 }
 
 fn report_error(exit_code: u8, message: Str) -> u8 {

@@ -3,8 +3,10 @@ import unicode
 import ./cells { format_minute }
 import ./changeovers { Changeover, Reason }
 import ./fit { Minutes, Sample }
+import ./jobs { Basis }
 import ./kinds { Part, kind_of }
-import ./plan { Cost, Plan, Row, enough_samples, samples_of }
+import ./plan { Allowance, Cost, Plan, Row, enough_samples, samples_of }
+import ./schedule { Entry, Schedule }
 
 // Each changeover, in order of time.
 pub fn list(changeovers: [Changeover]) -> Text {
@@ -42,10 +44,29 @@ pub fn planning(changeovers: [Changeover]) -> Text {
   "{summary(changeovers)}\n{costs_section(found.costs, samples)}\n{allowances_section(found.rows)}"
 }
 
+pub fn scheduling(changeovers: [Changeover], schedules: [Schedule]) -> Text {
+  statuses = schedules.flat_map(each => each.entries.map(entry => entry.status()))
+  scheduled = statuses.count(status => status != :unknown).with_commas()
+  late = statuses.count(status => status == :late).with_commas()
+  at_risk = statuses.count(status => status == :at_risk).with_commas()
+  orders = statuses.size.with_noun("order")
+
+  headings = ["Loom", "Step", "Style", "Change", "Basis", "Steady", "Done", "Due", "Status"]
+  rows = schedules.flat_map(each => each.entries.map(entry => order_cells(each.loom, entry)))
+  measured_line(changeovers)
+    + "Scheduled {scheduled} of {orders}: {late} late and {at_risk} at risk.\n"
+    + table_of(headings, ["Allow"], rows)
+}
+
+fn measured_line(changeovers: [Changeover]) -> Text {
+  measured = changeovers.count(each => each.outcome is :measured(_))
+  changes = changeovers.size.with_noun("style change", "style changes")
+  "Measured {measured.with_commas()} of {changes}.\n"
+}
+
 fn summary(changeovers: [Changeover]) -> Text {
   measured = changeovers.filter_map(each => each.minutes())
-  changes = changeovers.size.with_noun("style change", "style changes")
-  var text = "Measured {measured.size.with_commas()} of {changes}.\n"
+  var text = measured_line(changeovers)
   for reason in Reason.all {
     count = changeovers.count(each => each.outcome == :left_out(reason))
     if count > 0 {
@@ -107,16 +128,43 @@ fn allowances_section(rows: [Row]) -> Text {
 }
 
 fn allowance_cells(row: Row) -> List<Text> {
-  (basis, minutes) = match row.allowance {
-    :average(found) => ("average", minute_cells(found))
-    :added_up(found) => ("added up", minute_cells(found))
-    :unknown => ("unknown", List<Text>.filled(4, "-"))
-  }
-
-  start: List<Text> = [row.kind.kind_name(), basis, "{row.totals.size}"]
+  minutes = row.allowance.minutes().map(minute_cells) else List<Text>.filled(4, "-")
+  start: List<Text> = [row.kind.kind_name(), allowance_label(row.allowance), "{row.totals.size}"]
   start
     + minutes
     + [50, 80].map(percent => row.percentile(percent).map(total => "{total}") else "-")
+}
+
+fn allowance_label(allowance: Allowance) -> Text {
+  match allowance {
+    :average(_) => "average"
+    :added_up(_) => "added up"
+    :unknown => "unknown"
+  }
+}
+
+fn order_cells(loom: Str, entry: Entry) -> List<Text> {
+  (job, order) = (entry.job, entry.job.order)
+  [
+    loom,
+    "{order.step}",
+    order.style.name,
+    job.kind?.kind_name() else "none",
+    basis_label(job.basis),
+    entry.times.map(times => format_minute(times.steady)) else "-",
+    entry.times.map(times => format_minute(times.done)) else "-",
+    order.due.map(format_minute) else "-",
+    entry.status().label,
+    job.allow().map(minutes => "{minutes}") else "-",
+  ]
+}
+
+fn basis_label(basis: Basis) -> Text {
+  match basis {
+    :same_style => "-"
+    :given(_) => "given"
+    :planned(allowance, _) => allowance_label(allowance)
+  }
 }
 
 fn minute_cells(minutes: Minutes) -> List<Text> {
