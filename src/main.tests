@@ -1,4 +1,5 @@
 // These tests run the real main on a simulated machine.
+import arrays
 import random { Rng }
 import server/scenarios { CommandResult, read_file, run_command, start_command, write_file }
 import ./cells { format_minute, minute_of, parse_time }
@@ -7,6 +8,7 @@ import ./helpers { Early, between, is_in, one_changeover, period }
 import ./kinds { kind_of }
 import ./made_up { Logs, draw_logs, style }
 import ./periods { Period }
+import ./planner { Planner, cells_in, draw_orders }
 
 fn with_logs(scene: fn()) {
   scenarios.run(main, autostart: false, () => {
@@ -1003,5 +1005,40 @@ test "a missing orders.csv exits with 2, and one with no orders gives no table" 
     expect run_command(from_tuesday) == CommandResult {
       stdout: "Measured 1 of 1 style change.\nScheduled 0 of 0 orders: 0 late and 0 at risk.\n",
     }
+  })
+}
+
+test "a schedule agrees with a planner who works from the printed plan" (seed: u32) with scenarios {
+  var rng = random.new(seed)
+  closures: List<(Minute, Minute)> = List.filled_by(rng.below(12), _ => {
+    closing = 20 * rng.below(80)
+    (closing, closing + 20 * rng.below(3))
+  })
+
+  looms = List.filled_by(5, _ => Logs { ..draw_logs(edit rng, 15), closures })
+  start = [20 * rng.below(60), looms[0].changes[rng.below(3)].0 - rng.below(2)][rng.below(2)]
+  efficiency = [100, 1 + rng.below(100)][rng.below(2)]
+  wanted = looms.map(_ => draw_orders(edit rng, start))
+  var rows = List<Text>()
+  for number, own in wanted { rows += own.map(order => order.csv_row("T{number}")) }
+
+  scenarios.run(main, autostart: false, () => {
+    write_mill(edit rng, looms)
+    write_rows(edit rng, "orders.csv", "loom,step,style,picks,due,allow", rows)
+    options = "--steady {20 + rng.below(50)}"
+    model = Planner { printed_plan: run_command("plan logs {options}").stdout, start, efficiency }
+    written = read_file("logs/orders.csv") else panic("it was just written")
+    expected = [0, 1, 2, 3, 4]
+      .sorted_by(number => written.cut_text("\nT{number},").0.size)
+      .flat_map(number => model.rows("T{number}", looms[number], wanted[number]))
+
+    ran = run_command("schedule logs '{format_minute(start)}' --efficiency {efficiency} {options}")
+    lines = ran.stdout.lines()
+    [unknown, late, at_risk] =
+      arrays.map(["unknown", "late", "at risk"], status => expected.count(row => row[8] == status))
+    scheduled = "{rows.size - unknown} of {rows.size.with_noun("order")}"
+    expect lines[0] == model.printed_plan.lines()[0]
+    expect lines[1] == "Scheduled {scheduled}: {late} late and {at_risk} at risk."
+    expect lines[if rows.is_empty() { 2 } else { 3 }..].map(cells_in) == expected
   })
 }
