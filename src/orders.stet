@@ -39,6 +39,16 @@ pub fn load(folder: Path, mill: Mill) -> List<Queue> {
 
 // Two orders that differ at the same step have no order, so they're refused.
 fn put_in_order(edit orders: List<Order>) {
+  // Only identical rows are dropped, and no step is left twice.
+  claim every row in old orders {
+    any order in orders { Order { ..order, line: 0 } == Order { ..row, line: 0 } }
+  }
+
+  claim every order in orders { (old orders).has(order) }
+  claim if succeeds {
+    every i in 1..orders.size { orders[i - 1].step < orders[i].step }
+  }
+
   orders.sort_by(order => order.step)
   orders.dedup_by(order => Order { ..order, line: 0 })
   for i in 1..orders.size {

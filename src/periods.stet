@@ -136,21 +136,37 @@ pub fn Timeline.last_minutes_outside(self, window: Period, minutes: Int) -> Peri
   window
 }
 
+// Exactly this many minutes from `start` to `end` are outside the timeline, and no earlier end has
+// as many.
+pub spec fn Timeline.is_reached(self, start: Int, end: Int, minutes: Int) -> Bool {
+  start <= end
+    and range_list(start, end).count(minute => not @has(minute)) == minutes
+    and (end == start or not @has(end - 1))
+}
+
 // The earliest time, from `start` on, by which this many minutes outside the timeline have passed.
 // Returns none if that's after the year 9999.
 pub fn Timeline.after_minutes_outside(self, start: Minute, minutes: Int) -> Minute? {
   require minutes >= 0
+  claim if result is some(end) { @is_reached(start, end, minutes) and end < all_time.end }
+  claim if result is none and start < all_time.end {
+    range_list(start, all_time.end - 1).count(minute => not @has(minute)) < minutes
+  }
 
   var left = minutes, now = start
-  while now < all_time.end {
-    if left == 0 { return now }
-    (is_inside, next) = @state_from(Period { ..all_time, start: now })
+  while left > 0 and now < all_time.end - 1 {
+    invariant start <= now and left >= 0 and (now == start or now < all_time.end)
+    invariant minutes - left == range_list(start, now).count(minute => not @has(minute))
+    invariant left > 0 or now == start or not @has(now - 1)
+
+    (is_inside, next) = @state_from(Period { start: now, end: all_time.end - 1 })
     step = if is_inside { next - now } else { min(left, next - now) }
+    proof range_list_join(start, now, now + step)
     if not is_inside { left -= step }
     now += step
   }
 
-  none
+  if left == 0 and all_time.has(now) { now } else { none }
 }
 
 pub fn total_minutes(periods: [Period]) -> Int {

@@ -21,6 +21,25 @@ pub table Status | label: Str {
   on_time        | "on time"
 }
 
+// An order has times just if no changeover up to its own is unknown. The open minutes from the
+// start to each time are exactly the allowances and the weaving that come before it.
+spec fn is_timed(times: Times?, job: Job, earlier: [Job], start: Int, closures: Timeline) -> Bool {
+  is_known = job.is_known() and every each in earlier { each.is_known() }
+  found = times else return not is_known
+  until_steady = minutes_for(earlier) + job.known_minutes()
+  is_known
+    and closures.is_reached(start, found.steady, until_steady)
+    and closures.is_reached(start, found.done, until_steady + job.weaving)
+}
+
+spec fn minutes_for(jobs: [Job]) -> Int { jobs.sum(job => job.known_minutes() + job.weaving) }
+
+spec fn are_back_to_back(entries: [Entry], jobs: [Job], start: Int, closures: Timeline) -> Bool {
+  entries.size == jobs.size and every i in 0..jobs.size {
+    entries[i].job == jobs[i] and is_timed(entries[i].times, jobs[i], jobs[..i], start, closures)
+  }
+}
+
 pub fn for_looms(
   queues: [Queue],
   start: Minute,
@@ -28,6 +47,18 @@ pub fn for_looms(
   efficiency: Efficiency,
   closures: Timeline,
 ) -> List<Schedule> {
+  claim if succeeds {
+    result.size == queues.size and every i, queue in queues {
+      result[i].loom == queue.loom
+        and are_back_to_back(
+          result[i].entries,
+          jobs_for(queue, start, plan, efficiency),
+          start,
+          closures,
+        )
+    }
+  }
+
   queues.map(queue => Schedule {
     loom: queue.loom,
     entries: back_to_back(jobs_for(queue, start, plan, efficiency), start, closures),
@@ -35,10 +66,37 @@ pub fn for_looms(
 }
 
 fn back_to_back(jobs: [Job], start: Minute, closures: Timeline) -> List<Entry> {
+  claim if succeeds { are_back_to_back(result, jobs, start, closures) }
+
+  // A loom is never booked to weave two orders at once.
+  claim if succeeds {
+    every i in 1..result.size {
+      if result[i].times is some(next) {
+        result[i - 1].times is some(last) and last.done <= next.steady <= next.done
+      }
+    }
+  }
+
   var entries = List<Entry>()
   var times: Times? = Times { steady: start, done: start, done_if_slow: start }
-  for job in jobs {
-    if times is some(previous) { times = times_after(previous, job, closures) }
+  for at, job in jobs {
+    invariant entries.size == at and every i in 0..at {
+      entries[i].job == jobs[i] and is_timed(entries[i].times, jobs[i], jobs[..i], start, closures)
+    }
+
+    invariant if entries.last() is some(entry) { entry.times == times }
+    invariant (times is not none) == every each in jobs[..at] { each.is_known() }
+    invariant if times is some(last) {
+      closures.is_reached(start, last.done, minutes_for(jobs[..at]))
+    }
+
+    if times is some(previous) {
+      times = times_after(previous, job, closures)
+      spec next = times else Times { ..previous, steady: previous.done }
+      proof range_list_join(start, previous.done, next.steady)
+      proof range_list_join(start, next.steady, next.done)
+    }
+
     entries.push(Entry { job, times })
   }
 
@@ -46,6 +104,12 @@ fn back_to_back(jobs: [Job], start: Minute, closures: Timeline) -> List<Entry> {
 }
 
 fn times_after(previous: Times, job: Job, closures: Timeline) -> Times? {
+  claim if succeeds { (result is not none) == job.is_known() }
+  claim if succeeds and result is some(times) {
+    closures.is_reached(previous.done, times.steady, job.known_minutes())
+      and closures.is_reached(times.steady, times.done, job.weaving)
+  }
+
   allow = try job.allow()
   too_late = "this order would be done after the year 9999"
   steady =
@@ -59,6 +123,12 @@ fn done_if_slow(previous: Times, job: Job, closures: Timeline) -> Minute? {
 }
 
 pub fn Entry.status(self) -> Status {
+  claim (result == :unknown) == (@times is none)
+
+  // No lateness is hidden, and no order is called late that isn't.
+  claim (result == :late)
+    == (@times is some(found) and @job.order.due is some(limit) and found.done > limit)
+
   times = @times else return :unknown
   due = @job.order.due else return :no_due
   if times.done > due { return :late }
