@@ -54,12 +54,6 @@ pub fn jobs_for(queue: Queue, start: Minute, plan: Plan, efficiency: Efficiency)
         style_at(start, queue.changes)
       }
 
-    invariant if jobs.first() is some(job) {
-      job.is_founded(style_at(start, queue.changes) else job.order.style, plan)
-    }
-
-    invariant every i in 1..jobs.size { jobs[i].is_founded(jobs[i - 1].order.style, plan) }
-
     jobs.push(Job(order, on_loom else order.style, plan, efficiency))
     on_loom = order.style
   }

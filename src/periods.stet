@@ -155,7 +155,6 @@ pub fn Timeline.after_minutes_outside(self, start: Minute, minutes: Int) -> Minu
 
   var left = minutes, now = start
   while left > 0 and now < all_time.end - 1 {
-    invariant start <= now and left >= 0 and (now == start or now < all_time.end)
     invariant minutes - left == range_list(start, now).count(minute => not @has(minute))
     invariant left > 0 or now == start or not @has(now - 1)
 

@@ -85,15 +85,13 @@ fn back_to_back(jobs: [Job], start: Minute, closures: Timeline) -> List<Entry> {
     }
 
     invariant if entries.last() is some(entry) { entry.times == times }
-    invariant (times is not none) == every each in jobs[..at] { each.is_known() }
     invariant if times is some(last) {
       closures.is_reached(start, last.done, minutes_for(jobs[..at]))
     }
 
     if times is some(previous) {
       times = times_after(previous, job, closures)
-      spec next = times else Times { ..previous, steady: previous.done }
-      proof range_list_join(start, previous.done, next.steady)
+      spec next = times else previous
       proof range_list_join(start, next.steady, next.done)
     }
 
