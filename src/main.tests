@@ -786,13 +786,12 @@ test "readings whose seconds wander don't break a run that the crew watches" wit
 
 const example = embed "../example/"
 
-// The example's logs, with two more styles, a loom that has no changes and a second closed Sunday.
+// The example's logs, with two more styles and a loom that has no changes.
 fn with_orders(rows: Str, scene: fn()) {
   scenarios.run(main, autostart: false, () => {
     for (name, contents) in example { write_file("logs/{name}", contents) }
     add_rows("styles.csv", "Gömleklik,pamuk,190,bezayağı,500\nKeten,keten,190,bezayağı,500")
     add_rows("counters.csv", "T4,2026-03-09 16:00,0\nT4,2026-03-09 16:15,8400")
-    add_rows("closed.csv", "2026-03-15 00:00,2026-03-16 00:00")
     write_file("logs/orders.csv", rows)
     scene()
   })

@@ -1,6 +1,7 @@
 """Writes the logs of a made-up mill, whose true changeovers are known.
 
-example/ came from `python3 test/made_up_mill.py example`.
+example/ came from `python3 test/made_up_mill.py example`. Its orders and its coming Sunday were
+added by hand.
 """
 import contextlib
 import datetime

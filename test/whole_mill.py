@@ -5,10 +5,12 @@ import re
 import subprocess
 
 import made_up_mill
+from made_up_mill import DAY, WEEK, clock
 
 
-def run(command):
-    output = subprocess.check_output([os.environ["PROGRAM"], command, "logs"], encoding="utf-8")
+def run(command, *rest):
+    words = [os.environ["PROGRAM"], command, "logs", *rest]
+    output = subprocess.check_output(words, encoding="utf-8")
     return [re.split(r" {2,}", line) for line in output.splitlines()]
 
 
@@ -24,3 +26,19 @@ for found, expected in zip(sorted(listed[2:-2]), sorted(truth), strict=True):
 # The work varies by up to 15 minutes, which leaves each cost a standard error of about one.
 for row, (part, work) in zip(run("plan")[5:9], made_up_mill.WORK.items(), strict=True):
     assert row[0] == part and abs(int(row[2]) - work) <= 3, (row, part, work)
+
+# Each order takes one open day, so a loom's 6,000 end as the mill closes for the 1,000th Sunday.
+closing = 1000 * WEEK - DAY
+with open("logs/closed.csv", "a", encoding="utf-8") as closed:
+    for sunday in range(6 * DAY, closing + 1, WEEK):
+        print(clock(sunday), clock(sunday + DAY), sep=",", file=closed)
+with open("logs/orders.csv", "w", encoding="utf-8") as orders:
+    print("loom,step,style,picks,due,allow", file=orders)
+    for step in reversed(range(6000)):
+        for loom in range(1, 21):
+            print(f"T{loom},{step},Poplin,{600 * (DAY - 40)},{clock(closing - 1)},40", file=orders)
+
+scheduled = run("schedule", clock(0))
+assert scheduled[0] == ["Measured 2,000 of 2,000 style changes."], scheduled[0]
+assert scheduled[1] == ["Scheduled 120,000 of 120,000 orders: 20 late and 0 at risk."], scheduled[1]
+assert [row[6] for row in scheduled[3:] if row[1] == "5999"] == [clock(closing)] * 20
