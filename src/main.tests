@@ -1,5 +1,4 @@
 // These tests run the real main on a simulated machine.
-import arrays
 import random { Rng }
 import server/scenarios { CommandResult, read_file, run_command, start_command, write_file }
 import ./cells { format_minute, minute_of, parse_time }
@@ -1033,8 +1032,9 @@ test "a schedule agrees with a planner who works from the printed plan" (seed: u
 
     ran = run_command("schedule logs '{format_minute(start)}' --efficiency {efficiency} {options}")
     lines = ran.stdout.lines()
-    [unknown, late, at_risk] =
-      arrays.map(["unknown", "late", "at risk"], status => expected.count(row => row[8] == status))
+    unknown = expected.count(row => row[8] == "unknown")
+    late = expected.count(row => row[8] == "late")
+    at_risk = expected.count(row => row[8] == "at risk")
     scheduled = "{rows.size - unknown} of {rows.size.with_noun("order")}"
     expect lines[0] == model.printed_plan.lines()[0]
     expect lines[1] == "Scheduled {scheduled}: {late} late and {at_risk} at risk."
