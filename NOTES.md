@@ -1,7 +1,7 @@
 # Notes
 
 ## Open questions
-None.
+- **Should closed minutes count toward `--max-idle`?** The ticket calls a loom idle while it stands still with no crew, and doesn't mention closures. Read that way, `--max-idle 480` would leave out every changeover that spans a closed Sunday. Losing a quick one makes its kind look slower, which breaks rule 5. So for now only open minutes count, and a closure doesn't end an idle stretch either.
 
 ## Rules that must always hold
 1. A short trial run never ends a changeover.
@@ -15,10 +15,14 @@ None.
 9. The seconds of the readings never put a stop into unbroken weaving.
 10. Every order appears once in the schedule. The open minutes from START to its Done are exactly its loom's allowances and weaving minutes up to and including it.
 11. The schedule never invents a changeover's minutes. They're the plan's or the planner's, and no time is shown that depends on an unknown one.
+12. Without `--max-idle`, no changeover is left out for standing idle, and no answer depends on how long a stretch was.
+13. `--max-idle` only ever leaves changeovers out. One that stays has the same times and minutes as without it.
 
 ## Other rules
 - A loom that runs before the approval is on trial, even if that cloth is later sold.
-- Very long waits count, even when a loom stood for want of an order, since the logs don't say why it stood.
+- Very long waits count unless `--max-idle` leaves them out, even when a loom stood for want of an order, since the logs don't say why it stood.
+- An idle stretch is as long as its waiting minutes, so it goes by where the trial minutes are put between two readings. Overtime in a closure ends it, as any work or trial does. A stop in the steady run that ends the changeover is no part of it.
+- For the loom's later changes, one that `--max-idle` leaves out counts as measured, in every rule here.
 - Times are the mill's wall clock, with no zones or clock changes. Seconds are dropped, except in counters.csv. `--max-gap` goes by the minutes in which two readings were taken.
 - If a minute's first reading isn't on the minute, the count at the minute's start is estimated. The picks since the reading before are spread evenly, and the count is rounded up to a whole pick. That count then stands for the minute's readings in every other rule. The minute's own picks count with the next pair's, or in that minute if the loom then stood or the log ended.
 - Where readings show no rise for a minute or more, the weaving before is taken to end on the minute if that's up to 30 seconds earlier. The weaving after is taken to begin on the minute if that's less than 30 seconds later. There's also an estimate at the first whole minute of a loom's log.
