@@ -17,6 +17,7 @@ pub type Breakdown {
   pub readonly waiting: Size,
   pub readonly trial: Size,
   pub readonly closed: Size,
+  pub readonly longest_idle: Size,  // the most waiting minutes with no work or trial between them
 }
   claim @work + @waiting + @trial + @closed == @span.end - @span.start
 
@@ -30,6 +31,7 @@ pub fn Breakdown.new(
   claim result.is_count_of(running, crew, closures)
 
   var work = 0, waiting = 0, trial = 0, closed = 0, now = span.start
+  var idle = 0, longest_idle = 0
   while now < span.end {
     invariant span.start <= now <= span.end
     invariant work + waiting + trial + closed == now - span.start and waiting >= 0
@@ -43,17 +45,26 @@ pub fn Breakdown.new(
     (is_closed, closed_until) = closures.state_from(rest)
     next = min(running_until, min(crew_until, closed_until))
     proof range_list_join(span.start, now, next)
-    match activity_for(is_running, has_crew, is_closed) {
+    activity = activity_for(is_running, has_crew, is_closed)
+    match activity {
       :work => work += next - now
       :waiting => waiting += next - now
       :trial => trial += next - now
       :closed => closed += next - now
     }
 
+    // A closure neither ends an idle stretch nor adds to it, so it can't alter the plan.
+    match activity {
+      :work | :trial => idle = 0
+      :waiting => idle += next - now
+      :closed => {}
+    }
+
+    longest_idle = max(longest_idle, idle)
     now = next
   }
 
-  Breakdown { span, work, waiting, trial, closed }
+  Breakdown { span, work, waiting, trial, closed, longest_idle }
 }
 
 pub spec fn Breakdown.is_count_of(

@@ -12,6 +12,19 @@ test "a watched trial is trial, and overtime is work" {
   expect found.parts() == (50, 10, 10, 30)
 }
 
+test "a minute of work or trial ends an idle stretch" {
+  (running, crew) = each((timeline([(30, 31)]), timeline([])), (timeline([]), timeline([(30, 31)])))
+  expect Breakdown(period(0, 50), running, crew, timeline([])).longest_idle == 30
+  expect Breakdown(period(0, 100), running, crew, timeline([])).longest_idle == 69
+}
+
+test "an idle stretch goes on after a closure, unless there was overtime in it" {
+  (span, closures) = (period(0, 100), timeline([(20, 70)]))
+  expect Breakdown(span, timeline([]), timeline([]), closures).longest_idle == 50
+  expect Breakdown(span, timeline([]), timeline([(40, 41)]), closures).longest_idle == 30
+  expect Breakdown(span, timeline([(40, 41)]), timeline([]), closures).longest_idle == 30
+}
+
 test "matches a count made minute by minute" (
   ends: (Early, Early),
   running: List<(Early, Early)>,
@@ -35,4 +48,22 @@ test "matches a count made minute by minute" (
 
   expect Breakdown(span, Timeline(runs), Timeline(visits), Timeline(holidays)).parts()
     == (work, waiting, trial, closed)
+}
+
+test "the longest idle stretch is the most waiting in any part that has no work or trial" (
+  running: List<(Early, Early)>,
+  crew: List<(Early, Early)>,
+  closures: List<(Early, Early)>,
+) {
+  (runs, visits) = (Timeline(running.map(between)), Timeline(crew.map(between)))
+  holidays = Timeline(closures.map(between))
+  var most = 0
+  for end in 0..=40 {
+    for start in 0..end {
+      part = Breakdown(period(start, end), runs, visits, holidays)
+      if part.work + part.trial == 0 { most = max(most, part.waiting) }
+    }
+  }
+
+  expect Breakdown(period(0, 40), runs, visits, holidays).longest_idle == most
 }
