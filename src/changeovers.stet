@@ -6,6 +6,7 @@ import ./periods { Minute, Period, Timeline, all_time }
 import ./runs { Run }
 
 pub type Length = Int where it >= 1
+pub type IdleLimit = Int where it >= 0
 
 // These are in minutes.
 pub data Rules { steady: Length, max_stop: Size, max_gap: Length }
@@ -29,6 +30,7 @@ pub table Reason | message: Str {
   counter_jump   | "the counter rose faster than the loom can weave"
   earlier_work   | "most of the work came before the last good cloth"
   repeat         | "it repeats the change logged before it"
+  stood_idle     | "the loom stood idle too long (see --max-idle)"
 }
 
 // `steady_run` is the weaving that showed the changeover to be over.
@@ -134,6 +136,19 @@ pub fn rebuild(mill: Mill, rules: Rules) -> List<Changeover> {
   }
 
   found
+}
+
+// This comes after `rebuild`, so a loom's later changes are found as if all had been measured.
+pub fn leave_out_idle(changeovers: [Changeover], max_idle: IdleLimit?) -> List<Changeover> {
+  changeovers.map(changeover => {
+    if max_idle is some(limit)
+        and changeover.minutes() is some(minutes)
+        and minutes.longest_idle > limit {
+      Changeover { ..changeover, outcome: :left_out(:stood_idle) }
+    } else {
+      changeover
+    }
+  })
 }
 
 fn rebuild_loom(loom: Loom, closures: Timeline, rules: Rules) -> List<Changeover> {

@@ -5,9 +5,10 @@ import io
 import system
 import unicode
 import ./cells { format_minute, minute_of, parse_time }
-import ./changeovers { Length, Rules }
+import ./changeovers { Changeover, IdleLimit, Length, Rules }
 import ./jobs { Efficiency }
 import ./logs
+import ./mill { Mill }
 import ./orders
 import ./periods { Minute }
 import ./plan { Plan, samples_of }
@@ -18,9 +19,11 @@ import ./sheets { InvalidLog }
 // Rebuilds loom changeovers from production and crew logs. FOLDER holds counters.csv, styles.csv,
 // changes.csv, approvals.csv, visits.csv and, if the mill ever closes, closed.csv.
 data Options {
-  steady: Length = 60,      // a run is steady once it has woven this many minutes' cloth
-  max_stop: Size = 5,       // a longer stop ends a run
-  max_gap: Length = 30,     // readings of a running loom may be this far apart
+  steady: Length = 60,   // a run is steady once it has woven this many minutes' cloth
+  max_stop: Size = 5,    // a longer stop ends a run
+  max_gap: Length = 30,  // readings of a running loom may be this far apart
+  // leave out a changeover if the loom stood idle, with no crew, for more open minutes in a row
+  max_idle: IdleLimit?,
   efficiency: Efficiency?,  // schedule weaves at this percentage of full speed, or else at 100
   command: Command,
 } where efficiency is none or command is :schedule(_, _), "only schedule takes --efficiency"
@@ -48,25 +51,30 @@ Options is cli.Cli {
   steady as "--steady MINUTES",
   max_stop as "--max-stop MINUTES",
   max_gap as "--max-gap MINUTES",
+  max_idle as "--max-idle MINUTES",
   efficiency as "--efficiency PERCENT",
   command as "COMMAND"
 }
 
 fn run(options: Options) -> Text {
-  rules = Rules { steady: options.steady, max_stop: options.max_stop, max_gap: options.max_gap }
   match options.command {
-    :plan(folder) => report.planning(changeovers.rebuild(logs.load(folder.path()), rules))
-    :list(folder) => report.list(changeovers.rebuild(logs.load(folder.path()), rules))
-    :schedule(folder, start) =>
-      schedule_orders(folder.path(), start.minute, options.efficiency else 100, rules)
+    :plan(folder) => report.planning(changeovers_in(logs.load(folder.path()), options))
+    :list(folder) => report.list(changeovers_in(logs.load(folder.path()), options))
+    :schedule(folder, start) => schedule_orders(folder.path(), start.minute, options)
   }
 }
 
-fn schedule_orders(folder: Path, start: Minute, efficiency: Efficiency, rules: Rules) -> Text {
+fn changeovers_in(mill: Mill, options: Options) -> List<Changeover> {
+  rules = Rules { steady: options.steady, max_stop: options.max_stop, max_gap: options.max_gap }
+  changeovers.leave_out_idle(changeovers.rebuild(mill, rules), options.max_idle)
+}
+
+fn schedule_orders(folder: Path, start: Minute, options: Options) -> Text {
   mill = logs.load(folder)
   queues = orders.load(folder, mill)
-  rebuilt = changeovers.rebuild(mill, rules)
+  rebuilt = changeovers_in(mill, options)
   plan = Plan(samples_of(rebuilt))
+  efficiency = options.efficiency else 100
   report.scheduling(rebuilt, schedule.for_looms(queues, start, plan, efficiency, mill.closures))
 }
 

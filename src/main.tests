@@ -1041,3 +1041,203 @@ test "a schedule agrees with a planner who works from the printed plan" (seed: u
     expect lines[if rows.is_empty() { 2 } else { 3 }..].map(cells_in) == expected
   })
 }
+
+// A loom that weaves Poplin from 06:00 until 07:30 on Monday, when its change is logged. Here an
+// hour of 24 or more is on Tuesday.
+data Stand {
+  to: Text = "Gabardin",
+  counts: List<(Text, Int)>,
+  approvals: List<Text>,
+  visits: List<(Text, Text)>,
+}
+
+fn from_monday(clock: Str) -> Text {
+  (some(hours), some(minutes)) =
+    (clock[..2].to_int(), clock[3..].to_int()) else panic("that isn't a time")
+  format_minute(minute_of(on_monday("00:00")) + 60 * hours + minutes)
+}
+
+// The looms are T1, T2 and so on.
+fn with_stands(looms: [Stand], scene: fn()) {
+  poplin: List<(Text, Int)> = [
+    ("06:00", 0),
+    ("06:30", 18_000),
+    ("07:00", 36_000),
+    ("07:30", 54_000),
+  ]
+  scenarios.run(main, autostart: false, () => {
+    write_file("logs/styles.csv", "style,yarn,width,pattern,speed\n")
+    add_rows("styles.csv", "Poplin,pamuk,190,bezayağı,600\nGabardin,pamuk,190,dimi,600")
+    add_rows("styles.csv", "Keten,keten,280,bezayağı,500")
+    write_file("logs/counters.csv", "loom,time,picks\n")
+    write_file("logs/changes.csv", "loom,time,from,to\n")
+    write_file("logs/approvals.csv", "loom,time,style,result\n")
+    write_file("logs/visits.csv", "loom,start,end\n")
+    for index, stand in looms {
+      loom = "T{index + 1}"
+      add_rows("changes.csv", "{loom},{monday} 07:30,Poplin,{stand.to}")
+      for (at, count) in poplin + stand.counts {
+        add_rows("counters.csv", "{loom},{from_monday(at)},{count}")
+      }
+
+      for at in stand.approvals {
+        add_rows("approvals.csv", "{loom},{from_monday(at)},{stand.to},approved")
+      }
+
+      for (start, end) in stand.visits {
+        add_rows("visits.csv", "{loom},{from_monday(start)},{from_monday(end)}")
+      }
+    }
+
+    scene()
+  })
+}
+
+// T3 stands for most of a day. So does T5, whose new style is never approved.
+const five_looms: List<Stand> = [
+  Stand {
+    counts: [
+      ("08:00", 54_000),
+      ("09:00", 54_000),
+      ("09:10", 60_000),
+      ("09:30", 60_000),
+      ("10:00", 78_000),
+      ("10:30", 96_000),
+      ("11:00", 114_000),
+    ],
+    approvals: ["09:30"],
+    visits: [("08:00", "09:00")],
+  },
+  Stand {
+    counts: [
+      ("08:30", 54_000),
+      ("09:50", 54_000),
+      ("10:10", 66_000),
+      ("10:30", 66_000),
+      ("11:00", 84_000),
+      ("11:30", 102_000),
+      ("12:00", 120_000),
+    ],
+    approvals: ["10:30"],
+    visits: [("08:30", "09:50")],
+  },
+  Stand {
+    counts: [
+      ("30:50", 54_000),
+      ("32:00", 54_000),
+      ("32:10", 60_000),
+      ("32:30", 60_000),
+      ("33:00", 78_000),
+      ("33:30", 96_000),
+      ("34:00", 114_000),
+    ],
+    approvals: ["32:30"],
+    visits: [("30:50", "32:00")],
+  },
+  Stand {
+    to: "Keten",
+    counts: [
+      ("08:10", 54_000),
+      ("12:10", 54_000),
+      ("12:30", 64_000),
+      ("12:50", 64_000),
+      ("13:20", 79_000),
+      ("13:50", 94_000),
+      ("14:20", 109_000),
+    ],
+    approvals: ["12:50"],
+    visits: [("08:10", "12:10")],
+  },
+  Stand {
+    counts: [
+      ("22:30", 54_000),
+      ("23:30", 54_000),
+      ("24:00", 72_000),
+      ("24:30", 90_000),
+      ("25:00", 108_000),
+    ],
+    approvals: [],
+    visits: [("22:30", "23:30")],
+  },
+]
+
+test "a changeover in which the loom stood idle too long is left out" with scenarios {
+  expected = """
+    Measured: 3
+    Loom  From    To        Change        Last good cloth   Steady again      Work  Waiting  Trial  Closed  Span
+    T1    Poplin  Gabardin  pattern       2026-03-02 07:30  2026-03-02 09:30    60       50     10       0   120
+    T2    Poplin  Gabardin  pattern       2026-03-02 07:30  2026-03-02 10:30    80       80     20       0   180
+    T4    Poplin  Keten     yarn + width  2026-03-02 07:30  2026-03-02 12:50   240       60     20       0   320
+
+    Left out: 1
+    Loom  From    To        Logged            Why
+    T3    Poplin  Gabardin  2026-03-02 07:30  the loom stood idle too long (see --max-idle)
+
+    """
+  with_stands(five_looms[..4], () => {
+    expect run_command("list logs --max-idle 480") == CommandResult { stdout: expected }
+  })
+}
+
+test "plan counts an idle changeover after the other reasons, and fits the rest" with scenarios {
+  expected = """
+    Measured 3 of 5 style changes.
+    Left out 1: the new style was never approved.
+    Left out 1: the loom stood idle too long (see --max-idle).
+    620 minutes in all: 380 work, 190 waiting, 50 trial and 0 closed.
+
+    Minutes that each change adds
+    Change               Seen  Work  Waiting  Trial  Total   ±
+    base + pattern          2    70       65     15    150  30
+    base + yarn + width     1   240       60     20    320  42
+    Every changeover takes the base. ± is the total's standard error.
+    base + pattern: these logs can't separate them, so they share one cost.
+    base + yarn + width: these logs can't separate them, so they share one cost.
+
+    Minutes to allow while the mill is open
+    Change                  Basis     Seen  Work  Waiting  Trial  Allow  Median  8 in 10
+    style only              unknown      0     -        -      -      -       -        -
+    yarn                    unknown      0     -        -      -      -       -        -
+    width                   unknown      0     -        -      -      -       -        -
+    pattern                 added up     2    70       65     15    150     120      180
+    yarn + width            added up     1   240       60     20    320     320      320
+    yarn + pattern          unknown      0     -        -      -      -       -        -
+    width + pattern         unknown      0     -        -      -      -       -        -
+    yarn + width + pattern  unknown      0     -        -      -      -       -        -
+    A kind seen 5 times gets its own average. Rarer ones are added up where possible.
+    Half of those seen were done within the median, and 8 in 10 within the last column.
+
+    """
+  with_stands(five_looms, () => {
+    expect run_command("plan logs --max-idle 480") == CommandResult { stdout: expected }
+  })
+}
+
+test "a schedule uses the plan without an idle changeover, whose style is still on the loom"
+    with scenarios {
+  expected = """
+    Measured 3 of 4 style changes.
+    Scheduled 3 of 3 orders: 0 late and 1 at risk.
+    Loom  Step  Style     Change   Basis     Steady            Done              Due               Status   Allow
+    T3    1     Gabardin  none     -         2026-03-04 06:00  2026-03-04 07:00  -                 -            0
+    T3    2     Poplin    pattern  added up  2026-03-04 09:30  2026-03-04 11:30  2026-03-04 12:00  on time    150
+    T1    1     Poplin    pattern  added up  2026-03-04 08:30  2026-03-04 09:30  2026-03-04 09:45  at risk    150
+
+    """
+  with_stands(five_looms[..4], () => {
+    write_file("logs/orders.csv", "loom,step,style,picks,due,allow\nT3,1,Gabardin,36000,,\n")
+    add_rows("orders.csv", "T3,2,Poplin,72000,2026-03-04 12:00,")
+    add_rows("orders.csv", "T1,1,Poplin,36000,2026-03-04 09:45,")
+    expect run_command("schedule logs '2026-03-04 06:00' --max-idle 480")
+      == CommandResult { stdout: expected }
+  })
+}
+
+test "an idle limit that isn't a whole number from 0 exits with 2" with scenarios {
+  command = each("plan logs", "list logs", from_tuesday)
+  with_stands(five_looms[..1], () => {
+    ran = run_command("{command} --max-idle {each("8h", "-1", "1.5", "''", "")}")
+    expect ran.exit_code == 2 and ran.stdout.is_empty()
+    expect ran.stderr.lines()[0].contains("max-idle")
+  })
+}
