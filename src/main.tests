@@ -1241,3 +1241,246 @@ test "an idle limit that isn't a whole number from 0 exits with 2" with scenario
     expect ran.stderr.lines()[0].contains("max-idle")
   })
 }
+
+test "a minute over the idle limit is too long, before the crew's work or after it" with scenarios {
+  looms = [
+    Stand {
+      counts: [
+        ("09:30", 54_000),
+        ("10:30", 54_000),
+        ("10:40", 60_000),
+        ("11:00", 60_000),
+        ("11:30", 78_000),
+        ("12:00", 96_000),
+        ("12:30", 114_000),
+      ],
+      approvals: ["11:00"],
+      visits: [("09:30", "10:30")],
+    },
+    Stand {
+      counts: [
+        ("09:31", 54_000),
+        ("10:31", 54_000),
+        ("10:41", 60_000),
+        ("11:01", 60_000),
+        ("11:31", 78_000),
+        ("12:01", 96_000),
+        ("12:31", 114_000),
+      ],
+      approvals: ["11:01"],
+      visits: [("09:31", "10:31")],
+    },
+    Stand {
+      counts: [
+        ("08:30", 54_000),
+        ("08:40", 60_000),
+        ("10:41", 60_000),
+        ("11:11", 78_000),
+        ("11:41", 96_000),
+        ("12:11", 114_000),
+      ],
+      approvals: ["10:41"],
+      visits: [("07:30", "08:30")],
+    },
+    Stand {
+      counts: [
+        ("08:30", 54_000),
+        ("08:40", 60_000),
+        ("09:41", 60_000),
+        ("10:41", 60_000),
+        ("11:11", 78_000),
+        ("11:41", 96_000),
+        ("12:11", 114_000),
+      ],
+      approvals: ["09:41"],
+      visits: [("07:30", "08:30")],
+    },
+  ]
+  expected = """
+    Measured: 1
+    Loom  From    To        Change   Last good cloth   Steady again      Work  Waiting  Trial  Closed  Span
+    T1    Poplin  Gabardin  pattern  2026-03-02 07:30  2026-03-02 11:00    60      140     10       0   210
+
+    Left out: 3
+    Loom  From    To        Logged            Why
+    T2    Poplin  Gabardin  2026-03-02 07:30  the loom stood idle too long (see --max-idle)
+    T3    Poplin  Gabardin  2026-03-02 07:30  the loom stood idle too long (see --max-idle)
+    T4    Poplin  Gabardin  2026-03-02 07:30  the loom stood idle too long (see --max-idle)
+
+    """
+  with_stands(looms, () => {
+    expect run_command("list logs --max-idle 120") == CommandResult { stdout: expected }
+  })
+}
+
+test "idle stretches aren't added together, and work, trial and later stops aren't idle"
+    with scenarios {
+  looms = [
+    Stand {
+      counts: [
+        ("09:10", 54_000),
+        ("09:11", 54_000),
+        ("10:51", 54_000),
+        ("11:50", 54_000),
+        ("12:00", 60_000),
+        ("12:20", 60_000),
+        ("12:50", 78_000),
+        ("13:20", 96_000),
+        ("13:50", 114_000),
+      ],
+      approvals: ["12:20"],
+      visits: [("09:10", "09:11"), ("10:51", "11:50")],
+    },
+    Stand {
+      counts: [
+        ("08:30", 54_000),
+        ("10:10", 54_000),
+        ("10:11", 54_600),
+        ("11:51", 54_600),
+        ("12:21", 72_600),
+        ("12:51", 90_600),
+        ("13:21", 108_600),
+      ],
+      approvals: ["11:51"],
+      visits: [("07:30", "08:30")],
+    },
+    Stand {
+      counts: [
+        ("07:40", 54_000),
+        ("12:40", 54_000),
+        ("13:10", 72_000),
+        ("13:40", 90_000),
+        ("14:10", 108_000),
+        ("14:40", 126_000),
+        ("15:10", 144_000),
+        ("15:40", 162_000),
+        ("16:10", 180_000),
+        ("16:40", 198_000),
+        ("26:40", 198_000),
+        ("27:10", 216_000),
+        ("27:40", 234_000),
+        ("28:10", 252_000),
+      ],
+      approvals: ["15:10"],
+      visits: [("07:40", "12:40")],
+    },
+  ]
+  expected = """
+    Measured: 3
+    Loom  From    To        Change   Last good cloth   Steady again      Work  Waiting  Trial  Closed  Span
+    T1    Poplin  Gabardin  pattern  2026-03-02 07:30  2026-03-02 12:20    60      220     10       0   290
+    T2    Poplin  Gabardin  pattern  2026-03-02 07:30  2026-03-02 11:51    60      200      1       0   261
+    T3    Poplin  Gabardin  pattern  2026-03-02 07:30  2026-03-02 15:10   300       10    150       0   460
+
+    Left out: 0
+
+    """
+  with_stands(looms, () => {
+    expect run_command("list logs --max-idle 120") == CommandResult { stdout: expected }
+  })
+}
+
+test "the change after an idle one is found as if that one had been measured" with scenarios {
+  looms = [
+    Stand {
+      counts: [
+        ("17:30", 54_000),
+        ("18:30", 54_000),
+        ("18:40", 60_000),
+        ("18:50", 60_000),
+        ("20:30", 60_000),
+        ("21:00", 78_000),
+        ("21:30", 96_000),
+        ("22:00", 114_000),
+        ("22:30", 132_000),
+        ("23:00", 132_000),
+        ("23:10", 138_000),
+        ("23:40", 156_000),
+        ("24:10", 174_000),
+        ("24:40", 192_000),
+      ],
+      approvals: ["18:50"],
+      visits: [("17:30", "18:30"), ("18:50", "20:30"), ("22:30", "23:00")],
+    },
+  ]
+  expected = """
+    Measured: 1
+    Loom  From      To      Change   Last good cloth   Steady again      Work  Waiting  Trial  Closed  Span
+    T1    Gabardin  Poplin  pattern  2026-03-02 22:30  2026-03-02 23:10    30        0     10       0    40
+
+    Left out: 1
+    Loom  From    To        Logged            Why
+    T1    Poplin  Gabardin  2026-03-02 07:30  the loom stood idle too long (see --max-idle)
+
+    """
+  with_stands(looms, () => {
+    add_rows("changes.csv", "T1,{monday} 22:30,Gabardin,Poplin")
+    add_rows("approvals.csv", "T1,{monday} 23:10,Poplin,approved")
+    expect run_command("list logs --max-idle 480") == CommandResult { stdout: expected }
+  })
+}
+
+test "an idle limit of 0 keeps only the changeovers with no waiting" with scenarios {
+  looms = [
+    Stand {
+      counts: [
+        ("08:30", 54_000),
+        ("08:40", 60_000),
+        ("09:10", 78_000),
+        ("09:40", 96_000),
+        ("10:10", 114_000),
+      ],
+      approvals: ["08:40"],
+      visits: [("07:30", "08:30")],
+    },
+    Stand {
+      counts: [
+        ("07:31", 54_000),
+        ("08:31", 54_000),
+        ("08:41", 60_000),
+        ("09:11", 78_000),
+        ("09:41", 96_000),
+        ("10:11", 114_000),
+      ],
+      approvals: ["08:41"],
+      visits: [("07:31", "08:31")],
+    },
+  ]
+  expected = """
+    Measured: 1
+    Loom  From    To        Change   Last good cloth   Steady again      Work  Waiting  Trial  Closed  Span
+    T1    Poplin  Gabardin  pattern  2026-03-02 07:30  2026-03-02 08:40    60        0     10       0    70
+
+    Left out: 1
+    Loom  From    To        Logged            Why
+    T2    Poplin  Gabardin  2026-03-02 07:30  the loom stood idle too long (see --max-idle)
+
+    """
+  with_stands(looms, () => {
+    expect run_command("list logs --max-idle 0") == CommandResult { stdout: expected }
+  })
+}
+
+test "plan counts idle changeovers even after repeats" with scenarios {
+  expected = """
+    Measured 0 of 2 style changes.
+    Left out 1: it repeats the change logged before it.
+    Left out 1: the loom stood idle too long (see --max-idle).
+
+    """
+  expect_monday("--max-idle 39 plan", [logged_at(["08:10", "08:11"])], [], expected)
+}
+
+// The loom waits from 07:00 to 07:30, and from 09:30 to 12:00, when the mill closes for an hour.
+test "only open minutes count toward the idle limit, on both sides of a closure" with scenarios {
+  with_logs(() => {
+    expect run_command("list logs --max-idle 90") == run_command("list logs")
+    expect run_command("list logs --max-idle 89").stdout.contains("stood idle too long")
+  })
+}
+
+test "the largest idle limit leaves nothing out" with scenarios {
+  with_stands(five_looms, () => {
+    expect run_command("plan logs --max-idle {Int.max_value()}") == run_command("plan logs")
+  })
+}
