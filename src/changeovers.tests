@@ -261,7 +261,9 @@ test "agrees with a model that goes minute by minute" (seed: u32) {
   var rng = random.new(seed)
   logs = draw_logs(edit rng, 1)
   rules = Rules { ..usual, steady: 20 + rng.below(50), max_stop: 1 + rng.below(8) }
-  found = rebuild(logs.mill(), rules).map(changeover => match changeover.outcome {
+  max_idle: IdleLimit? = each(none, some(rng.below(40)))
+  rebuilt = leave_out_idle(rebuild(logs.mill(), rules), max_idle)
+  found = rebuilt.map(changeover => match changeover.outcome {
     :measured(Measured { minutes, .. }) => model.Answer.measured(
       minutes.span.start,
       minutes.span.end,
@@ -270,7 +272,7 @@ test "agrees with a model that goes minute by minute" (seed: u32) {
     :left_out(reason) => model.Answer.left_out(reason)
   })
 
-  expect found == model.answers(logs, rules)
+  expect found == model.answers(logs, rules, max_idle)
 }
 
 // Each changeover's span, or none if it was left out.
@@ -426,6 +428,11 @@ test "every other reason comes before earlier work" {
   expect Story { ..story, jump_at: 250 }.spans() == "counter_jump"
   expect Story { ..story, unread: [(280, 320)] }.spans() == "counter_gap"
   expect Story { ..story, length: 359 }.spans() == "not_steady"
+}
+
+test "a change that's already left out keeps its reason, however long the loom stood" {
+  story = Story { ..simple, weaving: [(20, 100), (300, 1000)], visits: [(0, 20)] }
+  expect leave_out_idle(rebuild(story.mill(), usual), 0)[0].outcome == :left_out(:earlier_work)
 }
 
 test "an approval before the last good cloth or the logged time ends the look back" {

@@ -338,7 +338,13 @@ test "a visit left open over a closure gives the same answers as one that's sign
   visits = drawn_visits.map(between)
   closed = drawn_closed.map(((start, length)) => period(start, start + length))
   from = "2026-03-02 06:00"
-  commands = ["list logs", "plan logs", "list logs --steady 20", "plan logs --steady 20"]
+  commands = [
+    "list logs",
+    "plan logs",
+    "list logs --steady 20",
+    "plan logs --steady 20",
+    "list logs --max-idle 60",
+  ]
   with_logs(() => {
     answers = [visits, visits.flat_map(visit => signed_off(visit, closed))].map(logged => {
       write_periods(as_rows(logged, from, 10), as_rows(closed, from, 10))
@@ -1023,7 +1029,7 @@ test "a schedule agrees with a planner who works from the printed plan" (seed: u
   scenarios.run(main, autostart: false, () => {
     write_mill(edit rng, looms)
     write_rows(edit rng, "orders.csv", "loom,step,style,picks,due,allow", rows)
-    options = "--steady {20 + rng.below(50)}"
+    options = "--steady {20 + rng.below(50)}" + ["", " --max-idle {rng.below(60)}"][rng.below(2)]
     model = Planner { printed_plan: run_command("plan logs {options}").stdout, start, efficiency }
     written = read_file("logs/orders.csv") else panic("it was just written")
     expected = [0, 1, 2, 3, 4]

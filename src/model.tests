@@ -9,7 +9,7 @@ pub type Answer = measured(start: Int, end: Int, minutes: [Int; 3]) | left_out(R
 
 data Run { start: Int, end: Int, cloth: Int = 0, steady_at: Int? = none }
 
-pub fn answers(logs: Logs, rules: Rules) -> List<Answer> {
+pub fn answers(logs: Logs, rules: Rules, max_idle: Int?) -> List<Answer> {
   var found = List<Answer>(), since = 0, was_approved = true
   for index, (logged, from, to) in logs.changes {
     if from == to {
@@ -42,7 +42,13 @@ pub fn answers(logs: Logs, rules: Rules) -> List<Answer> {
     }
 
     (since, was_approved) = if answer is :measured(_, end, _) { (end, true) } else { (at, false) }
-    found.push(answer)
+    if max_idle is some(limit)
+        and answer is :measured(start, end, _)
+        and stood_idle(logs, to, (start, end), limit) {
+      found.push(:left_out(:stood_idle))
+    } else {
+      found.push(answer)
+    }
   }
 
   found
@@ -147,6 +153,15 @@ fn count_minutes(logs: Logs, name: Str, start: Int, end: Int) -> [Int; 3] {
   }
 
   [work, waiting, trial]
+}
+
+// Whether the loom stood still with no crew for more than `limit` minutes in a row.
+fn stood_idle(logs: Logs, name: Str, span: (Int, Int), limit: Int) -> Bool {
+  for start in span.0..span.1 - limit {
+    if count_minutes(logs, name, start, start + limit + 1) == [0, limit + 1, 0] { return true }
+  }
+
+  false
 }
 
 fn picks_in(logs: Logs, minute: Int) -> Int {

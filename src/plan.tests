@@ -1,5 +1,5 @@
 import random
-import ./changeovers { Rules }
+import ./changeovers { IdleLimit, Rules }
 import ./counters { Reading }
 import ./helpers { kind, sample }
 import ./made_up { Logs, draw_logs }
@@ -37,11 +37,14 @@ test "percentiles are times that were seen" {
   expect row([], "p").percentile(50) is none
 }
 
-fn changeovers_in(logs: Logs) -> List<Changeover> {
-  changeovers.rebuild(logs.mill(), Rules { steady: 60, max_stop: 5, max_gap: 30 })
+fn changeovers_in(logs: Logs, max_idle: IdleLimit?) -> List<Changeover> {
+  rebuilt = changeovers.rebuild(logs.mill(), Rules { steady: 60, max_stop: 5, max_gap: 30 })
+  changeovers.leave_out_idle(rebuilt, max_idle)
 }
 
-fn samples_in(logs: Logs) -> List<Sample> { samples_of(changeovers_in(logs)) }
+fn samples_in(logs: Logs, max_idle: IdleLimit? = none) -> List<Sample> {
+  samples_of(changeovers_in(logs, max_idle))
+}
 
 test "closures that move everything after them later leave the plan as it was" (seed: u32) {
   var rng = random.new(seed)
@@ -56,6 +59,9 @@ test "closures that move everything after them later leave the plan as it was" (
 
   expect samples_in(closed) == samples_in(logs)
   expect Plan(samples_in(closed)) == Plan(samples_in(logs))
+
+  max_idle = rng.below(60)
+  expect samples_in(closed, max_idle) == samples_in(logs, max_idle)
 }
 
 // Drawn logs, and the same with closures all through which the standing counter is read.
@@ -75,8 +81,8 @@ fn draw_read_closures(seed: u32) -> (Logs, Logs) {
 }
 
 // Each change's kind and its work, waiting and trial minutes, or none if it was left out.
-fn sample_by_change(logs: Logs) -> List<Sample?> {
-  changeovers_in(logs).map(changeover => samples_of([changeover]).first())
+fn sample_by_change(logs: Logs, max_idle: IdleLimit? = none) -> List<Sample?> {
+  changeovers_in(logs, max_idle).map(changeover => samples_of([changeover]).first())
 }
 
 test "reading a standing counter through closures alters neither what's measured nor its minutes" (
@@ -84,6 +90,9 @@ test "reading a standing counter through closures alters neither what's measured
 ) {
   (logs, closed) = draw_read_closures(seed)
   expect sample_by_change(closed) == sample_by_change(logs)
+
+  max_idle = Int(seed) % 60
+  expect sample_by_change(closed, max_idle) == sample_by_change(logs, max_idle)
 }
 
 test "readings in a closure don't tip the rule on earlier work, where 3 minutes would" {
