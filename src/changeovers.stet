@@ -75,6 +75,7 @@ spec fn Measured.has_own_minutes(self, loom: Loom, change: Change, closures: Tim
   running =
     loom.counter.running(@minutes.span, change.new_style.speed, change.top_speed(), closures)
   @minutes.is_count_of(running, loom.crew, closures)
+    and @minutes.has_longest_idle_of(running, loom.crew, closures)
 }
 
 // A closed minute is only charged to a change if the crew was there or the counter rose.
@@ -140,6 +141,29 @@ pub fn rebuild(mill: Mill, rules: Rules) -> List<Changeover> {
 
 // This comes after `rebuild`, so a loom's later changes are found as if all had been measured.
 pub fn leave_out_idle(changeovers: [Changeover], max_idle: IdleLimit?) -> List<Changeover> {
+  claim if max_idle is none { result == changeovers }
+
+  // Nothing changes but that a measured changeover may be left out.
+  claim result.size == changeovers.size
+  claim every i, before in changeovers {
+    result[i] == before
+      or (before.outcome is :measured(_)
+        and result[i] == Changeover { ..before, outcome: :left_out(:stood_idle) })
+  }
+
+  claim every i, before in changeovers {
+    if max_idle is some(limit) and before.outcome is :measured(found) {
+      (result[i] == before) == (found.minutes.longest_idle <= limit)
+    }
+  }
+
+  // Work, trial and closed minutes never get a changeover left out, however many there are.
+  claim every i, before in changeovers {
+    if max_idle is some(limit) and before.outcome is :measured(found) {
+      found.minutes.waiting > limit or result[i] == before
+    }
+  }
+
   changeovers.map(changeover => {
     if max_idle is some(limit)
         and changeover.minutes() is some(minutes)
