@@ -137,9 +137,6 @@ proof fn parts_are_no_longer(start: Int, end: Int, closures: Timeline) {
     every to in from..=end {
       open_minutes(from, to, closures) <= open_minutes(start, end, closures)
     }
-  } by {
-    range_list_join(start, from, end)
-    range_list_join(from, to, end)
   }
 }
 

@@ -89,11 +89,7 @@ fn back_to_back(jobs: [Job], start: Minute, closures: Timeline) -> List<Entry> {
       closures.is_reached(start, last.done, minutes_for(jobs[..at]))
     }
 
-    if times is some(previous) {
-      times = times_after(previous, job, closures)
-      spec next = times else previous
-      proof range_list_join(start, next.steady, next.done)
-    }
+    if times is some(previous) { times = times_after(previous, job, closures) }
 
     entries.push(Entry { job, times })
   }
