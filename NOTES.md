@@ -22,6 +22,7 @@
 - A loom that runs before the approval is on trial, even if that cloth is later sold.
 - Very long waits count unless `--max-idle` leaves them out, even when a loom stood for want of an order, since the logs don't say why it stood.
 - An idle stretch is as long as its waiting minutes, so it goes by where the trial minutes are put between two readings. Overtime in a closure ends it, as any work or trial does. A stop in the steady run that ends the changeover is no part of it.
+- A `--max-idle` of 2^63 or more is refused as out of range, with exit 2.
 - For the loom's later changes, one that `--max-idle` leaves out counts as measured, in every rule here.
 - Times are the mill's wall clock, with no zones or clock changes. Seconds are dropped, except in counters.csv. `--max-gap` goes by the minutes in which two readings were taken.
 - If a minute's first reading isn't on the minute, the count at the minute's start is estimated. The picks since the reading before are spread evenly, and the count is rounded up to a whole pick. That count then stands for the minute's readings in every other rule. The minute's own picks count with the next pair's, or in that minute if the loom then stood or the log ended.

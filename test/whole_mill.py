@@ -23,6 +23,13 @@ assert listed[0] == ["Measured: 2000"] and listed[-1] == ["Left out: 0"], (liste
 for found, expected in zip(sorted(listed[2:-2]), sorted(truth), strict=True):
     assert found == expected, (found, expected)
 
+# A loom waits 15 minutes after each trial of 15, and 15, 30, 45 or 120 for the crew, Sundays aside.
+brief = [row for row in truth if int(row[7]) - int(row[8]) < 120]
+assert run("list", "--max-idle", "120") == listed
+limited = run("list", "--max-idle", "119")
+assert sorted(limited[2:2 + len(brief)]) == sorted(brief)
+assert limited[3 + len(brief)] == [f"Left out: {2000 - len(brief)}"], limited[0]
+
 # The work varies by up to 15 minutes, which leaves each cost a standard error of about one.
 for row, (part, work) in zip(run("plan")[5:9], made_up_mill.WORK.items(), strict=True):
     assert row[0] == part and abs(int(row[2]) - work) <= 3, (row, part, work)
