@@ -1,8 +1,5 @@
 # Notes
 
-## Open questions
-- **Should closed minutes count toward `--max-idle`?** The ticket calls a loom idle while it stands still with no crew, and doesn't mention closures. Read that way, `--max-idle 480` would leave out every changeover that spans a closed Sunday. Losing a quick one makes its kind look slower, which breaks rule 5. So for now only open minutes count, and a closure doesn't end an idle stretch either.
-
 ## Rules that must always hold
 1. A short trial run never ends a changeover.
 2. A changeover runs from the last good cloth to steady good cloth. Cloth that quality hasn't approved never ends it.

@@ -1490,3 +1490,86 @@ test "the largest idle limit leaves nothing out" with scenarios {
     expect run_command("plan logs --max-idle {Int.max_value()}") == run_command("plan logs")
   })
 }
+
+// A loom's logs, with the times that `from_monday` reads. Unless they say otherwise, A is changed
+// to B at 08:00, and the crew is there until B is approved at 10:00.
+data Shift {
+  weaving: List<(Text, Text, Int)>,  // from when, until when, and the picks a minute
+  read_every: Int = 5,
+  unread: (Text, Text) = ("00:00", "00:00"),  // there are no readings between these two
+  changes: List<(Text, Text, Text)> = [("08:00", "A", "B")],
+  approvals: List<(Text, Text)> = [("10:00", "B")],
+  visits: List<(Text, Text)> = [("08:00", "10:00")],
+}
+
+fn minute_at(clock: Str) -> Minute {
+  minute_of(parse_time(from_monday(clock)) else panic("that isn't a time"))
+}
+
+// The counter is read from when the loom first weaves until it last does.
+fn Shift.readings(self) -> List<(Minute, Int)> {
+  spells = @weaving.map(((start, end, pace)) => (minute_at(start), minute_at(end), pace))
+  var found = List<(Minute, Int)>()
+  for at in spells[0].0..=spells[spells.size - 1].1 by @read_every {
+    if minute_at(@unread.0) < at < minute_at(@unread.1) { continue }
+    found.push((at, spells.sum(((start, end, pace)) => (at.clamp(start, end) - start) * pace)))
+  }
+
+  found
+}
+
+// The looms are T1, T2 and so on.
+fn with_shifts(looms: [Shift], scene: fn()) {
+  var counters = "loom,time,picks\n", changes = "loom,time,from,to\n"
+  var approvals = "loom,time,style,result\n", visits = "loom,start,end\n"
+  for index, shift in looms {
+    loom = "T{index + 1}"
+    for (at, count) in shift.readings() { counters += "{loom},{format_minute(at)},{count}\n" }
+    for (at, from, to) in shift.changes { changes += "{loom},{from_monday(at)},{from},{to}\n" }
+    for (at, name) in shift.approvals { approvals += "{loom},{from_monday(at)},{name},approved\n" }
+    for (start, end) in shift.visits {
+      visits += "{loom},{from_monday(start)},{from_monday(end)}\n"
+    }
+  }
+
+  styles = """
+    style,yarn,width,pattern,speed
+    A,c,190,p,600
+    B,c,190,t,600
+    C,l,190,p,400
+    D,l,280,t,700
+    """
+  scenarios.run(main, autostart: false, () => {
+    write_file("logs/styles.csv", styles)
+    write_file("logs/counters.csv", counters)
+    write_file("logs/changes.csv", changes)
+    write_file("logs/approvals.csv", approvals)
+    write_file("logs/visits.csv", visits)
+    scene()
+  })
+}
+
+test "a closed day neither adds to an idle stretch nor ends it" with scenarios {
+  waited = Shift {
+    weaving: [("06:00", "08:00", 600), ("36:00", "38:00", 600)],
+    read_every: 30,
+    unread: ("09:00", "33:00"),
+    approvals: [("36:00", "B")],
+    visits: [("34:00", "36:00")],
+  }
+
+  expected = """
+    Measured: 1
+    Loom  From  To  Change   Last good cloth   Steady again      Work  Waiting  Trial  Closed  Span
+    T1    A     B   pattern  2026-03-02 08:00  2026-03-03 12:00   120      120      0    1440  1680
+
+    Left out: 1
+    Loom  From  To  Logged            Why
+    T2    A     B   2026-03-02 08:00  the loom stood idle too long (see --max-idle)
+
+    """
+  with_shifts([waited, Shift { ..waited, visits: [("34:01", "36:00")] }], () => {
+    write_file("logs/closed.csv", "start,end\n2026-03-02 09:00,2026-03-03 09:00")
+    expect run_command("list logs --max-idle 120") == CommandResult { stdout: expected }
+  })
+}
