@@ -455,3 +455,45 @@ test "the previous changeover's work isn't earlier work, though it came after th
 
   expect story.spans() == "100-300 400-500"
 }
+
+test "a gap in the readings may leave a changeover out, but never gives it another span" (
+  seed: u32,
+) {
+  var rng = random.new(seed)
+  var history = draw_history(edit rng)
+  if each(false, true) { history.log_at_any_time(edit rng) }
+  for truth in copy history.changeovers {
+    last_read = truth.span.start - 150 + rng.below(180)
+    next_read = last_read + usual.max_gap + 1 + rng.below(200)
+    if rng.below(2) == 0 {
+      history.logs.readings.retain(reading => not (last_read < reading.at < next_read))
+    }
+  }
+
+  for index, span in spans_in(history.logs) {
+    expect span is none or span == history.changeovers[index].span
+  }
+}
+
+// The loom never stops before minute 600, so the look back begins at 360 or at an approval.
+test "a gap in the old order counts if it has the crew, and is after the log or in the look back" (
+  seed: u32,
+) {
+  var rng = random.new(seed)
+  logged = [610, 100 + rng.below(500)][rng.below(2)]
+  approval = [0, rng.below(600)][rng.below(2)]
+  look_back = max(360, approval)
+  next_read = ([logged, look_back, rng.below(600)][rng.below(3)] + rng.below(2)).clamp(100, 599)
+  last_read = next_read - usual.max_gap - 1 - rng.below(60)
+  call = [last_read - 1, last_read, next_read - 1, next_read][rng.below(4)]
+  story = Story {
+    weaving: [(0, 600), (700, 1000)],
+    changes: [(logged, "A", "B")],
+    approvals: [(approval, "A"), (700, "B")],
+    visits: [(call, call + 1), (600, 700)],
+    unread: [(last_read + 1, next_read)],
+  }
+
+  counts = last_read <= call < next_read and (next_read > logged or next_read > look_back)
+  expect story.spans() == if counts { "counter_gap" } else { "600-700" }
+}
