@@ -215,8 +215,9 @@ fn rebuild_loom(loom: Loom, closures: Timeline, rules: Rules) -> List<Changeover
       start =
         last_good_cloth(loom, made, window, approved_style == change.old_style, closures, rules)
       measured = measure(loom, change, Period { start, end: window.end }, closures, rules)
-      if earlier_work(loom, made, Period { start: since, end: start }, closures)
-          > measured.minutes.work {
+      recent = look_back(loom, made, Period { start: since, end: start }, closures)
+      if may_hide_setup(loom, made, recent, closures, rules) { fail Reason.counter_gap }
+      if earlier_work(loom, made, recent, closures) > measured.minutes.work {
         fail Reason.earlier_work
       }
 
@@ -325,14 +326,31 @@ fn last_good_cloth(
   end
 }
 
-// The work near the end of the old order, which ends with its last good cloth. If that cloth was
-// really a long trial, this is the change's own setup. An approval shows that the old style was
-// still on the loom.
-fn earlier_work(loom: Loom, change: Change, order: Period, closures: Timeline) -> Int {
+// The last part of the old order, which ends with its last good cloth. If that cloth was really a
+// long trial, the change's own setup is in here. An approval shows that the old style was still on
+// the loom.
+fn look_back(loom: Loom, change: Change, order: Period, closures: Timeline) -> Period {
   until = max(order.end, change.at)
   approval = loom.verdicts_on(change.old_style).last_approval_in(Period { ..order, end: until })
   unchecked = Period { ..order, start: min(approval else order.start, order.end) }
-  recent = closures.last_minutes_outside(unchecked, look_back_minutes)
+  closures.last_minutes_outside(unchecked, look_back_minutes)
+}
+
+// Whether the crew came during a gap in the readings that's late enough to hold the setup. The
+// cloth after such a gap may be a trial, though the old style's run seems unbroken.
+fn may_hide_setup(
+  loom: Loom,
+  change: Change,
+  recent: Period,
+  closures: Timeline,
+  rules: Rules,
+) -> Bool {
+  late_enough = Period { ..recent, start: min(recent.start, change.at) }
+  gaps = loom.counter.gaps(late_enough, change.old_style.speed, closures, rules.max_gap)
+  gaps.any(gap => not loom.crew.inside(gap).is_empty())
+}
+
+fn earlier_work(loom: Loom, change: Change, recent: Period, closures: Timeline) -> Int {
   running = loom.counter.running(recent, change.old_style.speed, change.top_speed(), closures)
   Breakdown(recent, running, loom.crew, closures).work
 }
@@ -452,7 +470,8 @@ fn check_counter(
     (Period { ..whole, start: steady_run.start() }, change.new_style.speed),
   ]
   for (period, speed) in parts {
-    if loom.counter.has_gap(period, speed, closures, rules.max_gap) { fail Reason.counter_gap }
+    gaps = loom.counter.gaps(period, speed, closures, rules.max_gap)
+    if not gaps.is_empty() { fail Reason.counter_gap }
   }
 }
 

@@ -244,19 +244,24 @@ fn Counter.is_busier_after(self, at: Int, closures: Timeline) -> Bool {
   later.picks > earlier.picks
 }
 
-// Whether the loom wove in the window between readings that are too far apart to say when.
-pub fn Counter.has_gap(
+// The times that overlap the window in which the loom wove between readings that are too far apart
+// to say when.
+pub fn Counter.gaps(
   self,
   window: Period,
   speed: Speed,
   closures: Timeline,
   max_gap: Int,
-) -> Bool {
+) -> List<Period> {
   (first, end) = @positions(window)
-  @intervals[first..end].any(interval => {
+  @intervals[first..end].filter_map(interval => {
     start = interval.period.start - if interval.starts_unread { 1 } else { 0 }
     as_read = Interval { ..interval, period: Period { ..interval.period, start } }
-    interval.picks > 0 and total_minutes(as_read.weaving_time(speed, closures)) > max_gap
+    if interval.picks > 0 and total_minutes(as_read.weaving_time(speed, closures)) > max_gap {
+      interval.period
+    } else {
+      none
+    }
   })
 }
 

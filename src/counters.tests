@@ -83,15 +83,15 @@ test "a pair with only idle closed ones on one side is like a log's first or las
 }
 
 test "readings may be far apart while the loom stands" {
-  expect not counter([(0, 5), (600, 5)]).has_gap(day, speed, always_open, 30)
-  expect not counter([(0, 5), (30, 6)]).has_gap(day, speed, always_open, 30)
-  expect counter([(0, 5), (31, 6)]).has_gap(day, speed, always_open, 30)
+  expect counter([(0, 5), (600, 5)]).gaps(day, speed, always_open, 30) == []
+  expect counter([(0, 5), (30, 6)]).gaps(day, speed, always_open, 30) == []
+  expect counter([(0, 5), (31, 6)]).gaps(day, speed, always_open, 30) == [period(0, 31)]
 }
 
 test "a loom that stops between two readings in one minute isn't weaving until the next" {
   (count, ran_until) = each((140, 1), (150, 2))
   loom = counter([(0, 0), (1, 100), (1, count), (600, count), (601, count + 200)])
-  expect not loom.has_gap(day, speed, always_open, 30)
+  expect loom.gaps(day, speed, always_open, 30) == []
   expect loom.running(day, speed, speed, always_open).periods
     == [period(0, ran_until), period(600, 601)]
 }
@@ -101,7 +101,7 @@ test "picks between readings on either side of a closure were woven while open" 
   closures = timeline([(5, 995)])
   expect loom.stretches(day, speed, closures) == [stretch(0, 5, 100), stretch(995, 1000, 100)]
   expect loom.running(day, speed, speed, closures).periods == [period(0, 5), period(995, 1000)]
-  expect not loom.has_gap(day, speed, closures, 30)
+  expect loom.gaps(day, speed, closures, 30) == []
 }
 
 test "a loom can run in overtime" {
