@@ -70,6 +70,24 @@ spec fn Measured.ends_approved(self, loom: Loom, change: Change) -> Bool {
   }
 }
 
+// Nor does cloth that's woven after the loom's next change counts as logged.
+spec fn Measured.ends_in_time(
+  self,
+  loom: Loom,
+  change: Change,
+  closures: Timeline,
+  rules: Rules,
+) -> Bool {
+  passed_over = reasons_to_pass_over(loom.changes, closures)
+  every j, next in loom.changes {
+    if change.at < next.at and passed_over[j] is none and every k in 0..j {
+      loom.changes[k].at <= change.at or passed_over[k] is not none
+    } {
+      @steady_run.end() <= time_of_change(loom, next, @minutes.span.end, closures, rules)
+    }
+  }
+}
+
 // The minutes come from this loom's counter and crew, and the mill's closures.
 spec fn Measured.has_own_minutes(self, loom: Loom, change: Change, closures: Timeline) -> Bool {
   running =
@@ -92,6 +110,7 @@ spec fn Changeover.is_true_to(self, loom: Loom, closures: Timeline, rules: Rules
     and if @outcome is :measured(found) {
       found.ends_steady(loom, @change, closures, rules)
         and found.ends_approved(loom, @change)
+        and found.ends_in_time(loom, @change, closures, rules)
         and found.has_own_minutes(loom, @change, closures)
         and found.spares_closed_time(loom, closures)
     } else {

@@ -497,3 +497,22 @@ test "a gap in the old order counts if it has the crew, and is after the log or 
   counts = last_read <= call < next_read and (next_read > logged or next_read > look_back)
   expect story.spans() == if counts { "counter_gap" } else { "600-700" }
 }
+
+// B's only cloth is a sample or a short order. Twill is steady 72 minutes after it starts.
+test "a changeover is over before the next style's cloth, however late that change is logged" (
+  seed: u32,
+) {
+  var rng = random.new(seed)
+  stop = 201 + rng.below(80)
+  restart = stop + 10 + rng.below(60)
+  approval = restart - rng.below(10)
+  story = Story {
+    weaving: [(0, 100), (200, stop), (restart, 1000)],
+    changes: [(100, "A", "B"), (stop + rng.below(restart + 72 - stop), "B", "Twill")],
+    approvals: [(200, "B"), (approval, "Twill")],
+    visits: [(100, 200), (stop, restart)],
+  }
+
+  expect story.spans()
+    == if stop < 260 { "not_steady no_old_cloth" } else { "100-200 {stop}-{restart}" }
+}

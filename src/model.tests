@@ -17,18 +17,21 @@ pub fn answers(logs: Logs, rules: Rules, max_idle: Int?) -> List<Answer> {
       continue
     }
 
-    approval = approved_since(logs, (logged, from, to), since)
-    new_runs = runs(logs, to, good_minutes(logs, to, (approval, logged), false), rules)
-    at = if new_runs.any(run => run.steady_at is not none) { logged } else { approval }
-
+    at = counts_as_logged(logs, (logged, from, to), since, rules)
     next = logs.changes[index + 1..].first_where(((_, a, b)) => a != b)
-    until = next.map(change => change.0) else logs.readings.size + 100
+    until = next.map(change => counts_as_logged(logs, change, at, rules)) else logs.readings.size + 100
     answer = {
       start = last_good_cloth(logs, (at, from, to), (since, until), was_approved, rules)
       good = good_minutes(logs, to, (start, until), false)
       if not good.has(true) { fail Reason.not_approved }
       steady = runs(logs, to, good, rules).first_where(run => run.steady_at is not none)
         else fail Reason.not_steady
+      if next is some(change)
+          and steady.steady_at is some(steady_at)
+          and steady_at > counts_as_logged(logs, change, steady.start, rules) {
+        fail Reason.not_steady
+      }
+
       minutes = count_minutes(logs, to, start, steady.start)
       var back = max(start - 240, since)
       for (time, name) in logs.approvals {
@@ -90,6 +93,13 @@ fn last_good_cloth(
   later = runs(logs, from, List.filled_by(at, minute => minute >= end), rules)
   if later.any(run => run.steady_at is not none) { fail Reason.ran_rejected }
   end
+}
+
+fn counts_as_logged(logs: Logs, change: (Int, Text, Text), since: Int, rules: Rules) -> Int {
+  (logged, _, to) = change
+  approval = approved_since(logs, change, since)
+  new_runs = runs(logs, to, good_minutes(logs, to, (approval, logged), false), rules)
+  if new_runs.any(run => run.steady_at is not none) { logged } else { approval }
 }
 
 // When the new style got the approval that it had as the change was logged, or else the logged
