@@ -1,7 +1,7 @@
 # Notes
 
 ## Rules that must always hold
-1. A short trial run never ends a changeover.
+1. A short trial run never ends a changeover, nor does cloth woven after the loom's next change counts as logged.
 2. A changeover runs from the last good cloth to steady good cloth. Cloth that quality hasn't approved never ends it.
 3. Work, waiting, trial and closed minutes add up to the whole span. No minute counts twice, however many people were at the loom.
 4. Changes that only ever occurred together are reported together, with no invented separate costs.
@@ -36,7 +36,7 @@
 - The minutes run between two readings are put next to the busier neighboring pair, passing over pairs that lie wholly in a closure and show no picks. They come first if the neighbors tie, or if one side has none left.
 - A rejection stands until the next approval, and outweighs one in the same minute. It ends a run of either style, however soon the cloth is approved again. Once a run is steady, a rejection doesn't reopen its changeover.
 - The old style needs a good run that's steady by the minute of the change's logged time, with the cloth between two readings spread evenly. Later short runs that begin before that time are good cloth too, until the crew attends a stop. A visit doesn't count there if the old style is approved between it and the logged time.
-- A change that's logged while the new style stands approved, but isn't steady yet, counts as logged at that approval.
+- A change that's logged while the new style stands approved, but isn't steady yet, counts as logged at that approval. That goes by the approvals since the previous changeover ended, or since it counted as logged if it was left out. The previous new style has to be steady by the earlier of those two answers.
 - A loom's first style is taken as approved. After a change that was left out, its new style needs an approval from the time at which it counts as logged, or later.
 - The look back for earlier work stops as soon as it has 240 open minutes, and counts overtime within them. It goes by the time at which a change counts as logged, which also stands in for the end of a previous changeover that was left out.
 - A change to the same style is left out. So is one made without stopping the loom, since the counter can't show when it began. That shows as a verdict on the new style before the last good cloth, with no approval of the old style in between.

@@ -226,14 +226,21 @@ fn rebuild_loom(loom: Loom, closures: Timeline, rules: Rules) -> List<Changeover
       continue
     }
 
-    next = passed_over[at + 1..].find(none).map(skipped => loom.changes[at + 1 + skipped].at)
-    window = Period { start: since, end: next else all_time.end }
+    next = passed_over[at + 1..].find(none).map(skipped => loom.changes[at + 1 + skipped])
     change_time = time_of_change(loom, change, since, closures, rules)
+    window = Period { start: since, end: deadline(loom, next, change_time, closures, rules) }
     outcome = {
       made = Change { ..change, at: change_time }
       start =
         last_good_cloth(loom, made, window, approved_style == change.old_style, closures, rules)
       measured = measure(loom, change, Period { start, end: window.end }, closures, rules)
+
+      // Once this changeover is measured, the next change goes by the approvals since its end.
+      ending = measured.minutes.span.end
+      if measured.steady_run.end() > deadline(loom, next, ending, closures, rules) {
+        fail Reason.not_steady
+      }
+
       recent = look_back(loom, made, Period { start: since, end: start }, closures)
       if may_hide_setup(loom, made, recent, closures, rules) { fail Reason.counter_gap }
       if earlier_work(loom, made, recent, closures) > measured.minutes.work {
@@ -372,6 +379,12 @@ fn may_hide_setup(
 fn earlier_work(loom: Loom, change: Change, recent: Period, closures: Timeline) -> Int {
   running = loom.counter.running(recent, change.old_style.speed, change.top_speed(), closures)
   Breakdown(recent, running, loom.crew, closures).work
+}
+
+// When the loom's next change counts as logged. Any later cloth may be that change's.
+fn deadline(loom: Loom, next: Change?, since: Minute, closures: Timeline, rules: Rules) -> Minute {
+  change = next else return all_time.end
+  time_of_change(loom, change, since, closures, rules)
 }
 
 // A change that was logged after the new style's approval was made by then, so later cloth isn't

@@ -516,3 +516,14 @@ test "a changeover is over before the next style's cloth, however late that chan
   expect story.spans()
     == if stop < 260 { "not_steady no_old_cloth" } else { "100-200 {stop}-{restart}" }
 }
+
+test "a steady run has to be over by the next style's second approval too" {
+  story = Story {
+    weaving: [(0, 100), (200, 240), (300, 1000)],
+    changes: [(100, "A", "B"), (380, "B", "Twill")],
+    approvals: [(200, "B"), (290, "Twill"), (330, "Twill")],
+    visits: [(100, 200), (240, 300)],
+  }
+
+  expect story.spans() == "not_steady no_stop"
+}

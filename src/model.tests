@@ -19,7 +19,8 @@ pub fn answers(logs: Logs, rules: Rules, max_idle: Int?) -> List<Answer> {
 
     at = counts_as_logged(logs, (logged, from, to), since, rules)
     next = logs.changes[index + 1..].first_where(((_, a, b)) => a != b)
-    until = next.map(change => counts_as_logged(logs, change, at, rules)) else logs.readings.size + 100
+    until =
+      next.map(change => counts_as_logged(logs, change, at, rules)) else logs.readings.size + 100
     answer = {
       start = last_good_cloth(logs, (at, from, to), (since, until), was_approved, rules)
       good = good_minutes(logs, to, (start, until), false)
