@@ -1671,3 +1671,27 @@ test "the next style's cloth doesn't end a changeover, though its change is logg
     expect run_command("list logs") == CommandResult { stdout: expected }
   })
 }
+
+test "a counter fault goes by the new style's own speed, from its approval until it's steady"
+    with scenarios {
+  looms = [("10:45", "11:00"), ("11:45", "12:00")].map(((start, end)) => Shift {
+    weaving: [("06:00", "08:00", 700), (start, end, 800), ("10:00", "13:00", 400)],
+    read_every: 15,
+    changes: [("08:00", "D", "C")],
+    approvals: [("10:00", "C")],
+  })
+
+  expected = """
+    Measured: 1
+    Loom  From  To  Change           Last good cloth   Steady again      Work  Waiting  Trial  Closed  Span
+    T2    D     C   width + pattern  2026-03-02 08:00  2026-03-02 10:00   120        0      0       0   120
+
+    Left out: 1
+    Loom  From  To  Logged            Why
+    T1    D     C   2026-03-02 08:00  the counter rose faster than the loom can weave
+
+    """
+  with_shifts(looms, () => {
+    expect run_command("list logs") == CommandResult { stdout: expected }
+  })
+}
