@@ -1,7 +1,7 @@
 import random
 import ./counters { Reading }
 import ./histories { History, draw_history, other_style }
-import ./made_up { Logs, draw_logs }
+import ./made_up { Logs, draw_logs, style }
 import ./model
 
 const usual = Rules { steady: 60, max_stop: 5, max_gap: 30 }
@@ -526,4 +526,43 @@ test "a steady run has to be over by the next style's second approval too" {
   }
 
   expect story.spans() == "not_steady no_stop"
+}
+
+// The new style is first approved at 180, as it has a trial, and is rejected at 210. It's approved
+// again at 270, and is steady at 330 unless there's a fault.
+test "a counter fault leaves a change out or does no harm, whichever style is faster" (seed: u32) {
+  var rng = random.new(seed)
+  old_name = ["Twill", "Wide", "Slow"][rng.below(3)]
+  new_name = other_style(edit rng, old_name)
+  (old_speed, speed) = (style(old_name).speed, style(new_name).speed)
+  step = [1, 5, 15, 30][rng.below(4)]
+  fault = [180 - step, 180, 330 - step, 330, 150 + step * rng.below(240 / step)][rng.below(5)]
+  limit = 2 * step * if fault < 180 { max(old_speed, speed) } else { speed }
+  picks = limit + [0, 1, 1 + rng.below(limit)][rng.below(3)]
+  var readings = List<Reading>(), count = 0
+  for at in 0..=600 by step {
+    readings.push(Reading { at, count })
+    if at == fault {
+      count += picks
+    } else if at < 90 {
+      count += step * old_speed
+    } else if 150 <= at < 210 or at >= 270 {
+      count += step * speed
+    }
+  }
+
+  logs = Logs {
+    readings,
+    changes: [(90, old_name, new_name)],
+    approvals: [(180, new_name), (270, new_name)],
+    rejections: [(210, new_name)],
+  }
+
+  match rebuild(logs.mill(), usual)[0].outcome {
+    :measured(found) => {
+      expect picks == limit or fault >= 330
+      expect found.minutes.span.start == 90 and found.minutes.span.end == 270
+    }
+    :left_out(reason) => expect reason == :counter_jump and picks > limit and fault < 330
+  }
 }
