@@ -30,7 +30,8 @@
 - Identical rows count once. Different readings of a loom at one time, different changes in one minute (even if one would be a repeat), and different details for one style are refused.
 - A style that isn't in styles.csv is refused. So is a visit or a verdict for a loom that has neither readings nor changes.
 - A counter that falls was reset to zero. Picks between the last reading and the reset are lost.
-- Between two readings, a loom is in a run if it wove at least half of what the style's speed would give. More than twice that is a fault of the counter, and leaves out the changeover that it falls in.
+- Between two readings, a loom is in a run if it wove at least half of what the style's speed would give.
+- A counter that shows more than twice the style's speed is at fault, which leaves out the changeover that it falls in. From the new style's first approval in the changeover until its run is steady, that's its own speed. For a pair of readings that begins before that approval, it's the faster style's.
 - If the crew was there, and the loom lost more than `--max-stop` minutes between two readings, that time is no part of the new style's steady run. The minutes on both sides of a closure are judged together, and only those in which the cloth stood approved.
 - Trial minutes are the picks divided by the new style's speed, rounded to the nearest minute for each pair of readings, with a half going up. They fall in closed time only if the mill was closed all the time between the two, or the picks are more than twice what the faster of the two styles would weave in the open part.
 - The minutes run between two readings are put next to the busier neighboring pair, passing over pairs that lie wholly in a closure and show no picks. They come first if the neighbors tie, or if one side has none left.

@@ -494,6 +494,15 @@ fn check_counter(
   whole = Period { start: start - 1, end: steady_run.end() }
   if loom.counter.has_jump(whole, change.top_speed()) { fail Reason.counter_jump }
 
+  // An approval shows that the new style is on the loom, so the old one's speed excuses no more.
+  if loom.verdicts_on(change.new_style).first_approval_in(Period { ..whole, start }) is some(at)
+      and loom.counter.has_jump_beginning_in(
+        Period { ..whole, start: at },
+        change.new_style.speed,
+      ) {
+    fail Reason.counter_jump
+  }
+
   // The speed decides whether a closure counts as weaving time, so each part is checked at the
   // speed at which it was read.
   parts = [

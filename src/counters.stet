@@ -255,8 +255,11 @@ pub fn Counter.gaps(
 ) -> List<Period> {
   (first, end) = @positions(window)
   @intervals[first..end].filter_map(interval => {
-    start = interval.period.start - if interval.starts_unread { 1 } else { 0 }
-    as_read = Interval { ..interval, period: Period { ..interval.period, start } }
+    as_read = Interval {
+      ..interval,
+      period: Period { ..interval.period, start: interval.read_at() },
+    }
+
     if interval.picks > 0 and total_minutes(as_read.weaving_time(speed, closures)) > max_gap {
       interval.period
     } else {
@@ -268,7 +271,13 @@ pub fn Counter.gaps(
 // Whether the counter rose in the window by more than the loom could have woven.
 pub fn Counter.has_jump(self, window: Period, speed: Speed) -> Bool {
   (first, end) = @positions(window)
-  @intervals[first..end].any(interval => interval.pace([interval.period], speed) > most_pace)
+  @intervals[first..end].any(interval => interval.is_jump(speed))
+}
+
+// The same, of just the pairs of readings that begin in the window.
+pub fn Counter.has_jump_beginning_in(self, window: Period, speed: Speed) -> Bool {
+  (first, end) = @positions(window)
+  @intervals[first..end].any(interval => window.has(interval.read_at()) and interval.is_jump(speed))
 }
 
 // The range of the intervals that overlap the window.
@@ -342,6 +351,15 @@ fn Interval.weaving_time(self, speed: Speed, closures: Timeline) -> List<Period>
 
   open = closures.outside(@period)
   if open.is_empty() or @pace(open, speed) > most_pace { [@period] } else { open }
+}
+
+// The minute in which the earlier reading was taken.
+fn Interval.read_at(self) -> Minute {
+  @period.start - if @starts_unread { 1 } else { 0 }
+}
+
+fn Interval.is_jump(self, speed: Speed) -> Bool {
+  i128(@picks) * 100 > i128(speed) * @period.minutes() * most_pace
 }
 
 // A loom that stands while the mill is closed shows nothing of how busy it was.

@@ -27,6 +27,10 @@ pub fn Verdicts.has_any_in(self, window: Period) -> Bool {
   @approvals.any(at => window.has(at)) or @rejections.any(at => window.has(at))
 }
 
+pub fn Verdicts.first_approval_in(self, window: Period) -> Minute? {
+  @approvals.filter(at => window.has(at)).min()
+}
+
 pub fn Verdicts.last_approval_in(self, window: Period) -> Minute? {
   @approvals.filter(at => window.has(at)).max()
 }
