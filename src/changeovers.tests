@@ -1,8 +1,11 @@
-import random
+import random { Rng }
+import ./cells { start_of }
 import ./counters { Reading }
+import ./helpers { timeline }
 import ./histories { History, draw_history, other_style }
 import ./made_up { Logs, draw_logs, style }
 import ./model
+import ./readings { LoggedReading, in_whole_minutes }
 
 const usual = Rules { steady: 60, max_stop: 5, max_gap: 30 }
 
@@ -42,9 +45,11 @@ fn Story.mill(self) -> Mill {
   }.mill()
 }
 
+fn Story.spans(self) -> Text { describe_spans(@mill()) }
+
 // Each changeover's span, or why it was left out.
-fn Story.spans(self) -> Text {
-  rebuild(@mill(), usual)
+fn describe_spans(mill: Mill) -> Text {
+  rebuild(mill, usual)
     .map(changeover => match changeover.outcome {
       :measured(found) => "{found.minutes.span.start}-{found.minutes.span.end}"
       :left_out(reason) => "{reason.name}"
@@ -565,4 +570,102 @@ test "a counter fault leaves a change out or does no harm, whichever style is fa
     }
     :left_out(reason) => expect reason == :counter_jump and picks > limit and fault < 330
   }
+}
+
+// A loom weaves A until minute 600 and B from 720, but for one stop.
+data Stoppage {
+  pace: Int,  // in picks an hour, where the styles' speed is 30,000
+  at: Minute,
+  open_minutes: Int,
+  closed: (Minute, Minute),  // within the stop
+  step: Int,                 // the minutes between readings
+  seconds: List<Int>,        // how late the readings are, in turn
+  is_read_while_closed: Bool,
+}
+
+fn draw_stoppage(edit rng: Rng, open_minutes: Int) -> Stoppage {
+  at = [240, 750][rng.below(2)] + rng.below(15)
+  closing = at + rng.below(open_minutes + 1)
+  second = [-2, rng.below(60)][rng.below(2)]
+  Stoppage {
+    pace: [30_000, 24_600, 16_500 + rng.below(13_500), 30_000 + rng.below(15_000)][rng.below(4)],
+    at,
+    open_minutes,
+    closed: (closing, closing + [0, 0, 60][rng.below(3)]),
+    step: [1, 2, 3, 5, 5, 10, 15][rng.below(7)],
+    seconds: if rng.below(2) == 0 { [0] } else { List.filled_by(7, _ => second + rng.below(5)) },
+    is_read_while_closed: rng.below(2) == 0,
+  }
+}
+
+fn Stoppage.restart(self) -> Minute { @at + @open_minutes + @closed.1 - @closed.0 }
+
+// The change is logged early, so that a stop that ends A's run shows in the span too.
+fn Stoppage.span(self, max_stop: Size, visits: [(Minute, Minute)] = []) -> Period {
+  stood = [(@at, @restart()), (600, 720)]
+  var logged = List<LoggedReading>()
+  for due in 0..1020 by @step {
+    if not @is_read_while_closed and @closed.0 < due < @closed.1 { continue }
+    second = 60 * due + @seconds[due % @seconds.size]
+    lost = stood.sum(((start, end)) => second.clamp(60 * start, 60 * end) - 60 * start)
+    count = (60 + second - lost) * @pace / 3600
+    logged.push(LoggedReading { line: due, at: start_of(0) + 1s * second, count })
+  }
+
+  logs = Logs {
+    readings: in_whole_minutes(logged, timeline([@closed])).map(((_, reading)) => reading),
+    changes: [(180, "A", "B")],
+    approvals: [(720, "B")],
+    visits,
+    closures: [@closed],
+  }
+
+  rebuild(logs.mill(), Rules { ..usual, max_stop })[0].minutes()?.span else panic("it was left out")
+}
+
+// Whether the changeover began or ended at the stop, as nearly as the readings can show.
+fn Stoppage.is_an_end_of(self, span: Period) -> Bool {
+  (truth, found) = if @at < 600 { (@at, span.start) } else { (@restart(), span.end) }
+  error = Period { start: min(truth, found), end: max(truth, found) }
+  timeline([@closed]).minutes_outside(error) <= @step + 1
+}
+
+test "a stop of up to --max-stop changes nothing, at any pace and wherever the readings fall" (
+  seed: u32,
+) {
+  var rng = random.new(seed)
+  max_stop = [5, 1 + rng.below(12)][rng.below(2)]
+  stoppage = draw_stoppage(edit rng, [max_stop, 1 + rng.below(max_stop)][rng.below(2)])
+  no_stop = Stoppage { ..stoppage, open_minutes: 0, closed: (0, 0) }
+  expect stoppage.span(max_stop) == no_stop.span(max_stop)
+}
+
+test "a longer stop or an attended one ends a run, if it's longer than the readings are apart" (
+  seed: u32,
+) {
+  var rng = random.new(seed)
+  length = [6, 2 + rng.below(20)][rng.below(2)]
+  stoppage = draw_stoppage(edit rng, length)
+  if length <= stoppage.step { return }
+
+  expect stoppage.is_an_end_of(stoppage.span(length - 1))
+
+  // The crew calls for the stop's first or last minute, which only whole-minute readings can place.
+  call = [stoppage.at, stoppage.restart() - 1][rng.below(2)]
+  if stoppage.seconds == [0] and not within([stoppage.closed], call) {
+    expect stoppage.is_an_end_of(stoppage.span(length, [(call, call + 1)]))
+  }
+}
+
+test "the cloth around a brief stop counts toward a steady run, wherever the readings fall" {
+  (step, stop) = (each(1, 2, 5, 10), each(330..340))
+  (pace, expected) = each((400, "100-300"), (399, "not_steady"))
+  weaving = [(0, 100), (300, stop), (stop + 5, 380)]
+  readings = List.filled_by(400 / step, i => Reading {
+    at: i * step,
+    count: pace * weaving.sum(((start, end)) => (i * step).clamp(start, end) - start),
+  })
+
+  logs = Logs { readings, changes: [(110, "A", "B")], approvals: [(200, "B")] }
+  expect describe_spans(logs.mill()) == expected
 }
