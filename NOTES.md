@@ -30,9 +30,12 @@
 - Identical rows count once. Different readings of a loom at one time, different changes in one minute (even if one would be a repeat), and different details for one style are refused.
 - A style that isn't in styles.csv is refused. So is a visit or a verdict for a loom that has neither readings nor changes.
 - A counter that falls was reset to zero. Picks between the last reading and the reset are lost.
-- Between two readings, a loom is in a run if it wove at least half of what the style's speed would give.
+- Between two readings, a loom mostly ran if it wove at least half of what the style's speed would give. A run begins and ends with such a pair of readings. A slower pair inside it is part of a brief stop, and its picks count as the run's cloth.
+- A stop is seen where a pair of readings is slower than that, or where two neighboring pairs lost half of their open time. The crew attends it by being there during a slower pair, or in the whole minutes that the pair on each side lost, which are put next to the stop.
+- The pace on each side of a stop is the second highest of the four pairs beyond the one that it reaches into, as far as the loom mostly ran, and passing over a closure. A side with fewer is made up from the other, and with just two it's the higher. With none, it's the faster of the two pairs that the stop reaches into. The slower pairs go by the lower side's pace.
+- A stop has to be over `--max-stop` by more than 3 seconds, since counts are whole picks, or by more than 20 if any of its counts are estimates.
 - A counter that shows more than twice the style's speed is at fault, which leaves out the changeover that it falls in. From the new style's first approval in the changeover until its run is steady, that's its own speed. For a pair of readings that begins before that approval, it's the faster style's.
-- If the crew was there, and the loom lost more than `--max-stop` minutes between two readings, that time is no part of the new style's steady run. The minutes on both sides of a closure are judged together, and only those in which the cloth stood approved.
+- If the crew was there, and the loom lost more than `--max-stop` minutes between two readings at the style's full speed, that time is no part of the new style's steady run. The minutes on both sides of a closure are judged together, and only those in which the cloth stood approved.
 - Trial minutes are the picks divided by the new style's speed, rounded to the nearest minute for each pair of readings, with a half going up. They fall in closed time only if the mill was closed all the time between the two, or the picks are more than twice what the faster of the two styles would weave in the open part.
 - The minutes run between two readings are put next to the busier neighboring pair, passing over pairs that lie wholly in a closure and show no picks. They come first if the neighbors tie, or if one side has none left.
 - A rejection stands until the next approval, and outweighs one in the same minute. It ends a run of either style, however soon the cloth is approved again. Once a run is steady, a rejection doesn't reopen its changeover.

@@ -331,8 +331,10 @@ fn last_good_cloth(
   approval = verdicts.last_approval_in(Period { ..window, end: change.at }) else window.start
   var end = good_runs[last_steady].end()
   for run in good_runs[last_steady + 1..] {
-    stop = Period { start: approval.clamp(end, run.start()), end: run.start() }
-    if not loom.crew.inside(stop).is_empty() { break }
+    stop =
+      loom.counter.stop_between(Period { start: end, end: run.start() }, speed, closures).period
+    unchecked = Period { ..stop, start: approval.clamp(stop.start, stop.end) }
+    if not loom.crew.inside(unchecked).is_empty() { break }
     end = run.end()
   }
 
@@ -468,7 +470,7 @@ fn first_steady_run(
     not runs.hides_adjustment(between_readings, loom.crew, rules.max_stop)
   })
 
-  for run in runs.split(stretches, loom.crew, closures, rules.max_stop) {
+  for run in runs.split(stretches, loom.counter, speed, loom.crew, closures, rules.max_stop) {
     part = run.until_steady(rules.steady) else continue
     proof runs.cloth_is_between_ends(part, loom.crew, closures, rules.max_stop)
     spec whole = Period { start: part.start(), end: part.end() }
@@ -529,6 +531,7 @@ fn runs_during(
   }
 
   time.periods.flat_map(period => {
-    runs.split(loom.counter.stretches(period, speed, closures), loom.crew, closures, rules.max_stop)
+    stretches = loom.counter.stretches(period, speed, closures)
+    runs.split(stretches, loom.counter, speed, loom.crew, closures, rules.max_stop)
   })
 }

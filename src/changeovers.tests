@@ -616,18 +616,19 @@ fn Stoppage.span(self, max_stop: Size, visits: [(Minute, Minute)] = []) -> Perio
     readings: in_whole_minutes(logged, timeline([@closed])).map(((_, reading)) => reading),
     changes: [(180, "A", "B")],
     approvals: [(720, "B")],
-    visits,
+    visits: visits + [(600, 700)],
     closures: [@closed],
   }
 
   rebuild(logs.mill(), Rules { ..usual, max_stop })[0].minutes()?.span else panic("it was left out")
 }
 
-// Whether the changeover began or ended at the stop, as nearly as the readings can show.
+// Whether the changeover began or ended at the stop, as nearly as the readings can show. An
+// estimate shares a pair of readings' picks with the next pair.
 fn Stoppage.is_an_end_of(self, span: Period) -> Bool {
   (truth, found) = if @at < 600 { (@at, span.start) } else { (@restart(), span.end) }
   error = Period { start: min(truth, found), end: max(truth, found) }
-  timeline([@closed]).minutes_outside(error) <= @step + 1
+  timeline([@closed]).minutes_outside(error) <= if @seconds == [0] { @step } else { 2 * @step + 1 }
 }
 
 test "a stop of up to --max-stop changes nothing, at any pace and wherever the readings fall" (
@@ -636,8 +637,9 @@ test "a stop of up to --max-stop changes nothing, at any pace and wherever the r
   var rng = random.new(seed)
   max_stop = [5, 1 + rng.below(12)][rng.below(2)]
   stoppage = draw_stoppage(edit rng, [max_stop, 1 + rng.below(max_stop)][rng.below(2)])
-  no_stop = Stoppage { ..stoppage, open_minutes: 0, closed: (0, 0) }
-  expect stoppage.span(max_stop) == no_stop.span(max_stop)
+  span = stoppage.span(max_stop)
+  blur = if stoppage.seconds == [0] { 0 } else { stoppage.step + 1 }
+  expect (span.start - 600).abs() <= blur and (span.end - 720).abs() <= blur
 }
 
 test "a longer stop or an attended one ends a run, if it's longer than the readings are apart" (
@@ -668,4 +670,28 @@ test "the cloth around a brief stop counts toward a steady run, wherever the rea
 
   logs = Logs { readings, changes: [(110, "A", "B")], approvals: [(200, "B")] }
   expect describe_spans(logs.mill()) == expected
+}
+
+test "a long stop shows though an estimate cuts up the pair of readings that it begins in" {
+  stoppage = Stoppage {
+    pace: 30_000,
+    at: 253,
+    open_minutes: 20,
+    closed: (0, 0),
+    step: 5,
+    seconds: [-2, 0, 1, -1, 2, 1, -1],
+    is_read_while_closed: true,
+  }
+
+  expect stoppage.is_an_end_of(stoppage.span(19))
+
+  // Here two of the readings fall in one minute.
+  brief = Stoppage { ..stoppage, at: 764, open_minutes: 2, step: 1, seconds: [-1, -1, 0, -2, 0] }
+  expect brief.is_an_end_of(brief.span(1))
+}
+
+test "the crew attends the old style's stop in the minutes that it lost before a reading" {
+  story = Story { ..simple, weaving: [(0, 73), (78, 100), (300, 1000)], read_every: 5 }
+  expect Story { ..story, visits: [(72, 73), (100, 200)] }.spans() == "100-300"
+  expect Story { ..story, visits: [(73, 74), (100, 200)] }.spans() == "75-300"
 }

@@ -1,5 +1,5 @@
 // What a loom's pick counter says about when the loom ran. A pick is one weft thread.
-import ./periods { Minute, Period, Timeline, total_minutes }
+import ./periods { Minute, Period, Timeline, all_time, total_minutes }
 
 // Picks per minute.
 pub type Speed = Int where it >= 1
@@ -11,11 +11,26 @@ pub type Percent = Int where 0 <= it <= 100
 const least_pace = 50
 const most_pace = 200
 
+// How many pairs of readings on one side of a stop give the pace there.
+pub const pace_pairs = 4
+
+// How much longer than it was a stop may seem, in hundredths of a minute. Counts are whole picks,
+// and an estimate may move some of them out of the pairs of readings that a stop is measured in.
+const count_doubt = 5
+const estimate_doubt = 33
+
 pub data Reading { at: Minute, count: Size, is_estimate: Bool = false }
 
-// A time in which the loom mostly ran. `doubt` is how much time it may only seem to have lost
-// because its counts are estimates, in hundredths of a minute.
-pub data Stretch { period: Period, pace: Percent, doubt: Int = 0 }
+// A time in which the loom wove. `pace` is what counts as cloth, and `best_pace` is the most that
+// the readings allow. `doubt` is how much time the loom may only seem to have lost because its
+// counts are estimates, in hundredths of a minute.
+pub data Stretch { period: Period, pace: Percent, best_pace: Int, doubt: Int = 0 }
+
+// Whether the loom mostly stood.
+pub fn Stretch.is_slow(self) -> Bool { @best_pace < least_pace }
+
+// When the loom may have stood, and the open time that it lost, in hundredths of a minute.
+pub data Stop { period: Period, lost: Int }
 
 // In hundredths of a minute at full speed.
 pub spec fn cloth_in(stretches: [Stretch], period: Period) -> Int {
@@ -142,7 +157,7 @@ pub fn Counter.new(readings: [Reading]) -> Counter {
 
 pub fn Counter.is_empty(self) -> Bool { @intervals.is_empty() }
 
-// The parts of the window in which the loom mostly ran, in order.
+// The parts of the window in which the loom wove, in order.
 pub fn Counter.stretches(self, window: Period, speed: Speed, closures: Timeline) -> List<Stretch> {
   @stretches_where(window, speed, closures, _ => true)
 }
@@ -185,15 +200,101 @@ pub fn Counter.stretches_where(
         and lender.picks > 0
         and lender.period.minutes() > 1 {
       lender.find_stretches(edit own, lender.period, speed, closures)
-      if own.is_empty() or not keep(own) { unsure = interval.borrowed }
+      if own.is_empty() or own[0].is_slow() or not keep(own) { unsure = interval.borrowed }
     }
 
     interval.find_stretches(edit own, window, speed, closures, unsure)
-    was_running = not own.is_empty() and keep(own)
-    if was_running { found.extend(own) }
+    is_kept = not own.is_empty() and keep(own)
+    was_running = is_kept and not own[0].is_slow()
+    if is_kept { found.extend(own) }
   }
 
   found
+}
+
+// The stop between two stretches in which the loom mostly ran. It may reach into their own pairs of
+// readings, so all the time that's lost from the one pair to the other is taken as this stop's.
+pub fn Counter.stop_between(self, between: Period, speed: Speed, closures: Timeline) -> Stop {
+  no_stop = Stop { period: between, lost: 0 }
+  (earlier, end) = @positions(Period { start: between.start - 1, end: between.end + 1 })
+  later = end - 1
+  if earlier == later { return no_stop }
+
+  // An estimate may have cut the earlier pair's last seconds off, as an interval of their own.
+  first = if earlier > 0 and @intervals[earlier].is_all_borrowed() { earlier - 1 } else { earlier }
+  (pace_before, pace_after) = @paces_around(first, later, speed, closures)
+  before = @intervals[first..earlier + 1].sum(each => each.lost(pace_before, closures))
+  after = @intervals[later].lost(pace_after, closures)
+  slower = min(pace_before, pace_after)
+  within = @intervals[earlier + 1..later].sum(each => each.lost(slower, closures))
+  lost = before + within + after
+
+  // With no open time between the two pairs, it takes the loss of half of theirs to show a stop.
+  whole = Period { start: @intervals[first].period.start, end: @intervals[later].period.end }
+  if closures.minutes_outside(between) == 0
+      and lost + count_doubt < closures.minutes_outside(whole) * 50 {
+    return no_stop
+  }
+
+  // The whole minutes that the two pairs lost are put next to the rest of the stop.
+  (minutes_before, minutes_after) = ((before + count_doubt) / 100, (after + count_doubt) / 100)
+  var period = between
+  if minutes_before > 0 {
+    earlier_pair = Period { ..whole, end: between.start }
+    period.start = closures.last_minutes_outside(earlier_pair, minutes_before).start
+  }
+
+  if minutes_after > 0 {
+    period.end = closures.after_minutes_outside(between.end, minutes_after) else all_time.end
+  }
+
+  has_estimates = @intervals[first..end].any(each => each.is_estimated)
+  Stop { period, lost: lost - if has_estimates { estimate_doubt } else { count_doubt } }
+}
+
+// The picks an hour at which the loom wove before one interval and after another. Each is the
+// middle one of a few, or the higher of two, so that another stop nearby doesn't thin it. Where one
+// side has too few, the other makes them up.
+fn Counter.paces_around(
+  self,
+  first: Int,
+  last: Int,
+  speed: Speed,
+  closures: Timeline,
+) -> (i128, i128) {
+  before = @paces_beyond(first, -1, speed, closures)
+  after = @paces_beyond(last, 1, speed, closures)
+  if before.is_empty() and after.is_empty() {
+    own = max(@intervals[first].hourly(speed, closures), @intervals[last].hourly(speed, closures))
+    return (own, own)
+  }
+
+  (middle_pace(before + after), middle_pace(after + before))
+}
+
+// The picks an hour of the nearest intervals in one direction, for as long as the loom mostly ran.
+fn Counter.paces_beyond(
+  self,
+  from: Int,
+  step: Int,
+  speed: Speed,
+  closures: Timeline,
+) -> List<i128> {
+  var paces = List<i128>(), at = from + step
+  while paces.size < pace_pairs and @intervals.get(at) is some(interval) {
+    at += step
+    if interval.is_shut_down(closures) { continue }
+    pace = interval.pace(interval.weaving_time(speed, closures), speed)
+    if pace < least_pace or pace > most_pace { break }
+    paces.push(interval.hourly(speed, closures))
+  }
+
+  paces
+}
+
+fn middle_pace(paces: [i128]) -> i128 {
+  nearest = paces.first_items(pace_pairs).sorted()
+  nearest[nearest.size / 2]
 }
 
 // The minutes in and around the window in which the loom ran. Two readings say for how long it ran
@@ -323,7 +424,7 @@ fn Interval.find_stretches(
     exact_pace
   }
 
-  if best_pace < least_pace or exact_pace > most_pace { return }
+  if @picks == 0 or exact_pace > most_pace { return }
 
   sure_pace = if unsure > 0 { @pace(parts, speed, extra_picks: -unsure) } else { exact_pace }
   pace = Int(min(sure_pace, 100))
@@ -340,7 +441,7 @@ fn Interval.find_stretches(
       0
     }
 
-    found.push(Stretch { period, pace, doubt })
+    found.push(Stretch { period, pace, best_pace: Int(best_pace), doubt })
   }
 }
 
@@ -358,6 +459,8 @@ fn Interval.read_at(self) -> Minute {
   @period.start - if @starts_unread { 1 } else { 0 }
 }
 
+fn Interval.is_all_borrowed(self) -> Bool { @borrowed == @picks }
+
 fn Interval.is_jump(self, speed: Speed) -> Bool {
   i128(@picks) * 100 > i128(speed) * @period.minutes() * most_pace
 }
@@ -371,6 +474,18 @@ fn Interval.is_shut_down(self, closures: Timeline) -> Bool {
 fn Interval.running_minutes(self, speed: Speed) -> Int {
   rest = @picks % speed
   @picks / speed + if rest >= speed - rest { 1 } else { 0 }
+}
+
+// The open time that the picks don't account for, in hundredths of a minute. An estimate may have
+// widened a stop by half a minute, which leaves the interval beside it with that many picks extra.
+fn Interval.lost(self, picks_an_hour: i128, closures: Timeline) -> Int {
+  open = closures.minutes_outside(@period) * 100
+  least = if @is_estimated and open > 0 { -50 } else { 0 }
+  Int(max(open - i128(@picks) * 6000 / picks_an_hour, least))
+}
+
+fn Interval.hourly(self, speed: Speed, closures: Timeline) -> i128 {
+  i128(@picks) * 60 / total_minutes(@weaving_time(speed, closures))
 }
 
 fn Interval.pace(self, parts: [Period], speed: Speed, extra_picks: Int = 0) -> i128 {

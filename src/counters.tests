@@ -8,13 +8,15 @@ fn counter(readings: [(Minute, Size)]) -> Counter {
   Counter(readings.map(((at, count)) => Reading { at, count }))
 }
 
-fn stretch(start: Minute, end: Minute, pace: Percent) -> Stretch {
-  Stretch { period: period(start, end), pace }
+fn stretch(start: Minute, end: Minute, pace: Int) -> Stretch {
+  Stretch { period: period(start, end), pace: min(pace, 100), best_pace: pace }
 }
 
 test "a loom mostly runs from half its speed, and gets no credit above its speed" {
   loom = counter([(0, 0), (10, 499), (20, 999), (30, 2199)])
-  expect loom.stretches(day, speed, always_open) == [stretch(10, 20, 50), stretch(20, 30, 100)]
+  found = loom.stretches(day, speed, always_open)
+  expect found == [stretch(0, 10, 49), stretch(10, 20, 50), stretch(20, 30, 120)]
+  expect found.map(each => each.is_slow()) == [true, false, false] and found[2].pace == 100
   expect loom.stretches(period(15, 20), speed, always_open) == [stretch(15, 20, 50)]
 }
 
@@ -30,7 +32,7 @@ test "no pick is lost between readings in one minute" {
 
 test "a jump is no cloth" {
   loom = counter([(0, 0), (10, 2000), (20, 4010)])
-  expect loom.stretches(day, speed, always_open) == [stretch(0, 10, 100)]
+  expect loom.stretches(day, speed, always_open) == [stretch(0, 10, 200)]
   expect loom.has_jump(day, speed)
   expect not loom.has_jump(period(0, 10), speed)
 }

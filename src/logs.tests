@@ -154,7 +154,7 @@ test "even weaving shows at its pace in every open minute, on whatever seconds i
 
   // Counts are whole picks, so an estimate may be one out.
   for stretch in found {
-    expect stretch.pace >= (per_minute - 1) / 5
+    expect not stretch.is_slow() and stretch.pace >= (per_minute - 1) / 5
     expect has_overtime or stretch.pace <= (per_minute + 1) / 5
     expect has_overtime or mill.closures.inside(stretch.period) == []
   }

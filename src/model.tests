@@ -71,7 +71,8 @@ fn last_good_cloth(
     if run.steady_at is some(steady_at) and steady_at <= at {
       (found, has_crew_come) = (run.end, false)
     } else if found is some(end) and run.start < at {
-      for minute in end..run.start {
+      (stopped, restarted, _) = stop_in(logs, style(from).speed, end, run.start)
+      for minute in stopped..restarted {
         is_repair = logs.approvals.any(((time, name)) => name == from and minute < time < at)
         if has_crew(logs, minute) and not is_repair { has_crew_come = true }
       }
@@ -133,22 +134,55 @@ fn runs(logs: Logs, name: Str, good: [Bool], rules: Rules) -> List<Run> {
   var found = List<Run>(), has_ended = true
   speed = style(name).speed
   for minute, is_good in good {
-    pace = picks_in(logs, minute) * 100 / speed
-    if not is_good or pace < 50 {
-      stopped = minute + 1 - (found.last()?.end else 0)
-      if not is_good or has_crew(logs, minute) or stopped > rules.max_stop { has_ended = true }
-      continue
+    if not is_good { has_ended = true }
+    if not is_good or 2 * picks_in(logs, minute) < speed { continue }
+
+    if not has_ended {
+      (start, end, lost) = stop_in(logs, speed, found[found.size - 1].end, minute)
+      has_ended = lost > 100 * rules.max_stop + 5 or has_crew_in(logs, start, end)
     }
 
     if has_ended { found.push(Run { start: minute, end: minute }) }
     has_ended = false
     edit run = found[found.size - 1]
-    run.end = minute + 1
-    run.cloth += min(pace, 100)
-    if run.steady_at is none and run.cloth >= rules.steady * 100 { run.steady_at = run.end }
+    while run.end <= minute {
+      run.cloth += min(picks_in(logs, run.end) * 100 / speed, 100)
+      run.end += 1
+      if run.steady_at is none and run.cloth >= rules.steady * 100 { run.steady_at = run.end }
+    }
   }
 
   found
+}
+
+// The loom ran in the minutes `from - 1` and `to`. This gives the start and the end of the stop
+// between them, and how many hundredths of a minute it lost.
+fn stop_in(logs: Logs, speed: Int, from: Int, to: Int) -> (Int, Int, Int) {
+  (earlier, later) = (running_from(logs, speed, from - 2, -1), running_from(logs, speed, to + 1, 1))
+  own = max(picks_in(logs, from - 1), picks_in(logs, to))
+  (before, after) = (usual_pace(earlier + later) else own, usual_pace(later + earlier) else own)
+  (first, last) = (lost_in(logs, from - 1, before), lost_in(logs, to, after))
+  var lost = first + last
+  for minute in from..to { lost += lost_in(logs, minute, min(before, after)) }
+  if from == to and lost < 95 { return (from, to, 0) }
+  (from - (first + 5) / 100, to + (last + 5) / 100, lost)
+}
+
+// The picks of up to four running minutes in a row.
+fn running_from(logs: Logs, speed: Int, start: Int, step: Int) -> List<Int> {
+  var found = List<Int>(), minute = start
+  while found.size < 4 and minute >= 0 and 2 * picks_in(logs, minute) >= speed {
+    found.push(picks_in(logs, minute))
+    minute += step
+  }
+
+  found
+}
+
+fn usual_pace(picks: [Int]) -> Int? { picks.first_items(4).sorted().get(min(picks.size, 4) / 2) }
+
+fn lost_in(logs: Logs, minute: Int, pace: Int) -> Int {
+  max(100 - 100 * picks_in(logs, minute) / pace, 0)
 }
 
 fn count_minutes(logs: Logs, name: Str, start: Int, end: Int) -> [Int; 3] {
@@ -182,4 +216,8 @@ fn picks_in(logs: Logs, minute: Int) -> Int {
 
 fn has_crew(logs: Logs, minute: Int) -> Bool {
   logs.visits.any(((start, end)) => start <= minute < end)
+}
+
+fn has_crew_in(logs: Logs, start: Int, end: Int) -> Bool {
+  logs.visits.any(((from, to)) => max(from, start) < min(to, end))
 }

@@ -1,5 +1,5 @@
 // Tells steady running from trials.
-import ./counters { Counter, Speed, Stretch, cloth_in }
+import ./counters { Counter, Speed, Stretch, cloth_in, pace_pairs }
 import ./periods { Minute, Period, Timeline }
 
 // Weaving with nothing but brief stops in it, such as for a broken thread.
@@ -58,8 +58,16 @@ pub proof fn cloth_is_between_ends(run: Run, crew: Timeline, closures: Timeline,
   }
 }
 
-// The stretches are in order, and don't overlap.
-pub fn split(stretches: [Stretch], crew: Timeline, closures: Timeline, max_stop: Int) -> List<Run> {
+// The stretches are the counter's at this speed, in order. A run begins and ends with the loom
+// mostly running, and takes in the slow stretches of its brief stops.
+pub fn split(
+  stretches: [Stretch],
+  counter: Counter,
+  speed: Speed,
+  crew: Timeline,
+  closures: Timeline,
+  max_stop: Size,
+) -> List<Run> {
   claim every run in result { run.is_unbroken(crew, closures, max_stop) }
   claim every run in result {
     every stretch in run.stretches { stretches.has(stretch) }
@@ -72,7 +80,7 @@ pub fn split(stretches: [Stretch], crew: Timeline, closures: Timeline, max_stop:
     }
   }
 
-  var runs = List<Run>()
+  var runs = List<Run>(), last = 0
   for at, stretch in stretches {
     invariant every run in runs {
       every period: Period {
@@ -80,18 +88,46 @@ pub fn split(stretches: [Stretch], crew: Timeline, closures: Timeline, max_stop:
       }
     }
 
-    if runs.last() is some(run) {
-      stop = Period { start: run.end(), end: stretch.period.start }
-      if is_brief_stop(stop, crew, closures, max_stop) {
-        runs[runs.size - 1].stretches.push(stretch)
-        continue
-      }
+    if stretch.is_slow() { continue }
+
+    var runs_on =
+      not runs.is_empty() and stands_briefly(stretches[last..at + 1], crew, closures, max_stop)
+    if runs_on and may_show_stop(stretches, last, at) {
+      between = Period { start: stretches[last].period.end, end: stretch.period.start }
+      stop = counter.stop_between(between, speed, closures)
+      runs_on = stop.lost <= i128(max_stop) * 100 and crew.inside(stop.period).is_empty()
     }
 
-    runs.push(Run { stretches: [stretch] })
+    if runs_on {
+      runs[runs.size - 1].stretches.extend(stretches[last + 1..at + 1])
+    } else {
+      runs.push(Run { stretches: [stretch] })
+    }
+
+    last = at
   }
 
   runs
+}
+
+// Measuring between all stretches would be slow. Most touch the next, and then there's no stop to
+// find unless one of the two is far below the pace nearby.
+fn may_show_stop(stretches: [Stretch], earlier: Int, later: Int) -> Bool {
+  if stretches[earlier].period.end < stretches[later].period.start { return true }
+
+  slower = min(stretches[earlier].best_pace, stretches[later].best_pace)
+  nearby = stretches[max(earlier - pace_pairs, 0)..min(later + pace_pairs + 1, stretches.size)]
+  nearby.any(stretch => 2 * stretch.best_pace > 3 * slower)
+}
+
+// Whether the loom only stood briefly from each of these stretches to the next.
+fn stands_briefly(stretches: [Stretch], crew: Timeline, closures: Timeline, max_stop: Int) -> Bool {
+  for i in 1..stretches.size {
+    still = Period { start: stretches[i - 1].period.end, end: stretches[i].period.start }
+    if not is_brief_stop(still, crew, closures, max_stop) { return false }
+  }
+
+  true
 }
 
 fn is_brief_stop(stop: Period, crew: Timeline, closures: Timeline, max_stop: Int) -> Bool {
