@@ -80,34 +80,58 @@ pub fn split(
     }
   }
 
-  var runs = List<Run>(), last = 0
-  for at, stretch in stretches {
-    invariant every run in runs {
-      every period: Period {
-        cloth_in(run.stretches, period) <= cloth_in(stretches[..at], period)
-      }
+  var runs = List<Run>(), first = 0
+  while first < stretches.size {
+    if stretches[first].is_slow() {
+      first += 1
+      continue
     }
 
-    if stretch.is_slow() { continue }
+    last = last_of_run(stretches, first, counter, speed, crew, closures, max_stop)
+    runs.push(Run { stretches: stretches[first..last + 1] })
+    first = last + 1
+  }
 
-    var runs_on =
-      not runs.is_empty() and stands_briefly(stretches[last..at + 1], crew, closures, max_stop)
-    if runs_on and may_show_stop(stretches, last, at) {
-      between = Period { start: stretches[last].period.end, end: stretch.period.start }
+  runs
+}
+
+// The position of the last stretch of the run that begins with this one.
+fn last_of_run(
+  stretches: [Stretch],
+  first: Size,
+  counter: Counter,
+  speed: Speed,
+  crew: Timeline,
+  closures: Timeline,
+  max_stop: Size,
+) -> Size {
+  require first < stretches.size
+  claim first <= result < stretches.size
+  claim every i in first + 1..=result {
+    is_brief(stretches[i - 1].period.end, stretches[i].period.start, crew, closures, max_stop)
+  }
+
+  var last = first
+  for at in first + 1..stretches.size {
+    invariant first <= last < at
+    invariant every i in first + 1..at {
+      is_brief(stretches[i - 1].period.end, stretches[i].period.start, crew, closures, max_stop)
+    }
+
+    still = Period { start: stretches[at - 1].period.end, end: stretches[at].period.start }
+    if not is_brief_stop(still, crew, closures, max_stop) { break }
+    if stretches[at].is_slow() { continue }
+
+    if may_show_stop(stretches, last, at) {
+      between = Period { start: stretches[last].period.end, end: stretches[at].period.start }
       stop = counter.stop_between(between, speed, closures)
-      runs_on = stop.lost <= i128(max_stop) * 100 and crew.inside(stop.period).is_empty()
-    }
-
-    if runs_on {
-      runs[runs.size - 1].stretches.extend(stretches[last + 1..at + 1])
-    } else {
-      runs.push(Run { stretches: [stretch] })
+      if stop.lost > i128(max_stop) * 100 or not crew.inside(stop.period).is_empty() { break }
     }
 
     last = at
   }
 
-  runs
+  last
 }
 
 // Measuring between all stretches would be slow. Most touch the next, and then there's no stop to
@@ -118,16 +142,6 @@ fn may_show_stop(stretches: [Stretch], earlier: Int, later: Int) -> Bool {
   slower = min(stretches[earlier].best_pace, stretches[later].best_pace)
   nearby = stretches[max(earlier - pace_pairs, 0)..min(later + pace_pairs + 1, stretches.size)]
   nearby.any(stretch => 2 * stretch.best_pace > 3 * slower)
-}
-
-// Whether the loom only stood briefly from each of these stretches to the next.
-fn stands_briefly(stretches: [Stretch], crew: Timeline, closures: Timeline, max_stop: Int) -> Bool {
-  for i in 1..stretches.size {
-    still = Period { start: stretches[i - 1].period.end, end: stretches[i].period.start }
-    if not is_brief_stop(still, crew, closures, max_stop) { return false }
-  }
-
-  true
 }
 
 fn is_brief_stop(stop: Period, crew: Timeline, closures: Timeline, max_stop: Int) -> Bool {
