@@ -78,14 +78,18 @@ spec fn Measured.ends_in_time(
   closures: Timeline,
   rules: Rules,
 ) -> Bool {
-  passed_over = reasons_to_pass_over(loom.changes, closures)
   every j, next in loom.changes {
-    if change.at < next.at and passed_over[j] is none and every k in 0..j {
-      loom.changes[k].at <= change.at or passed_over[k] is not none
-    } {
+    if is_next_change(j, change, loom.changes, reasons_to_pass_over(loom.changes, closures)) {
       @steady_run.end() <= time_of_change(loom, next, @minutes.span.end, closures, rules)
     }
   }
+}
+
+// Whether the change at position j is the first real one that was logged after this one.
+spec fn is_next_change(j: Int, change: Change, changes: [Change], passed_over: [Reason?]) -> Bool {
+  change.at < changes[j].at
+    and passed_over[j] is none
+    and every k in 0..j { changes[k].at <= change.at or passed_over[k] is not none }
 }
 
 // The minutes come from this loom's counter and crew, and the mill's closures.
@@ -331,8 +335,8 @@ fn last_good_cloth(
   approval = verdicts.last_approval_in(Period { ..window, end: change.at }) else window.start
   var end = good_runs[last_steady].end()
   for run in good_runs[last_steady + 1..] {
-    stop =
-      loom.counter.stop_between(Period { start: end, end: run.start() }, speed, closures).period
+    between = Period { start: end, end: run.start() }
+    stop = loom.counter.stop_between(between, speed, closures).period
     unchecked = Period { ..stop, start: approval.clamp(stop.start, stop.end) }
     if not loom.crew.inside(unchecked).is_empty() { break }
     end = run.end()
@@ -497,12 +501,11 @@ fn check_counter(
   if loom.counter.has_jump(whole, change.top_speed()) { fail Reason.counter_jump }
 
   // An approval shows that the new style is on the loom, so the old one's speed excuses no more.
-  if loom.verdicts_on(change.new_style).first_approval_in(Period { ..whole, start }) is some(at)
-      and loom.counter.has_jump_beginning_in(
-        Period { ..whole, start: at },
-        change.new_style.speed,
-      ) {
-    fail Reason.counter_jump
+  if loom.verdicts_on(change.new_style).first_approval_in(Period { ..whole, start }) is some(at) {
+    since_approval = Period { ..whole, start: at }
+    if loom.counter.has_jump_beginning_in(since_approval, change.new_style.speed) {
+      fail Reason.counter_jump
+    }
   }
 
   // The speed decides whether a closure counts as weaving time, so each part is checked at the

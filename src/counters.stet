@@ -29,7 +29,7 @@ pub data Stretch { period: Period, pace: Percent, best_pace: Int, doubt: Int = 0
 // Whether the loom mostly stood.
 pub fn Stretch.is_slow(self) -> Bool { @best_pace < least_pace }
 
-// When the loom may have stood, and the open time that it lost, in hundredths of a minute.
+// When the loom may have stood, and the open time that it surely lost, in hundredths of a minute.
 pub data Stop { period: Period, lost: Int }
 
 // In hundredths of a minute at full speed.
@@ -221,7 +221,8 @@ pub fn Counter.stop_between(self, between: Period, speed: Speed, closures: Timel
   if earlier == later { return no_stop }
 
   // An estimate may have cut the earlier pair's last seconds off, as an interval of their own.
-  first = if earlier > 0 and @intervals[earlier].is_all_borrowed() { earlier - 1 } else { earlier }
+  is_cut_off = earlier > 0 and @intervals[earlier].borrowed == @intervals[earlier].picks
+  first = if is_cut_off { earlier - 1 } else { earlier }
   (pace_before, pace_after) = @paces_around(first, later, speed, closures)
   before = @intervals[first..earlier + 1].sum(each => each.lost(pace_before, closures))
   after = @intervals[later].lost(pace_after, closures)
@@ -458,8 +459,6 @@ fn Interval.weaving_time(self, speed: Speed, closures: Timeline) -> List<Period>
 fn Interval.read_at(self) -> Minute {
   @period.start - if @starts_unread { 1 } else { 0 }
 }
-
-fn Interval.is_all_borrowed(self) -> Bool { @borrowed == @picks }
 
 fn Interval.is_jump(self, speed: Speed) -> Bool {
   i128(@picks) * 100 > i128(speed) * @period.minutes() * most_pace
