@@ -1,11 +1,14 @@
 # Notes
 
+## Open questions
+- **Should time that's lost with the crew there go by the loom's own pace?** A stop's length does. But a pair of readings with the crew there is no part of a steady run if it lost more than `--max-stop` minutes at the style's full speed. So with half-hourly readings, a one-minute call at a loom that weaves evenly at 82% adds an hour to a changeover. For now that stays, since the readings can't tell it from a crew that stops the loom in every pair, and a short trial must never end a changeover.
+
 ## Rules that must always hold
 1. A short trial run never ends a changeover, nor does cloth woven after the loom's next change counts as logged.
 2. A changeover runs from the last good cloth to steady good cloth. Cloth that quality hasn't approved never ends it.
 3. Work, waiting, trial and closed minutes add up to the whole span. No minute counts twice, however many people were at the loom.
 4. Changes that only ever occurred together are reported together, with no invented separate costs.
-5. Hours when the mill stood closed never make a kind of change look slower.
+5. Neither hours when the mill stood closed nor readings whose seconds wander make a kind of change look slower.
 6. No style change goes missing: each is measured, or is left out with a reason.
 7. A visit left open over a whole closure gives the same answers as one that's signed off at closing and signed on again at opening.
 8. Logging a change again as a repeat never alters any changeover's minutes, any cost or any allowance.
@@ -25,7 +28,7 @@
 - If a minute's first reading isn't on the minute, the count at the minute's start is estimated. The picks since the reading before are spread evenly, and the count is rounded up to a whole pick. That count then stands for the minute's readings in every other rule. The minute's own picks count with the next pair's, or in that minute if the loom then stood or the log ended.
 - Where readings show no rise for a minute or more, the weaving before is taken to end on the minute if that's up to 30 seconds earlier. The weaving after is taken to begin on the minute if that's less than 30 seconds later. There's also an estimate at the first whole minute of a loom's log.
 - For an estimate, picks are spread over open time alone, unless there's none or the loom wove on while closed. It did if the highest pace of the two pairs of readings on each side is at least as near to this pair's pace by the clock as either is to its pace in open time.
-- An estimate gets the benefit of the doubt: one pick in reaching half speed, and that pick and one minute's shortfall in the time lost with the crew there. Neither counts as cloth. Nor do the picks that an estimate takes over from a pair of readings that's two minutes or more apart and no part of a run, unless that pair is left with none.
+- An estimate gets the benefit of the doubt: one pick in reaching half speed, and that pick and one minute's shortfall in the time lost with the crew there. Neither counts as cloth. Nor do the picks that an estimate takes over from a pair of readings that's two minutes or more apart and too slow to begin a run, unless that pair is left with none.
 - Names match whatever their case, and I, İ, ı and i count as one letter. `red` is accepted for `ret`.
 - Identical rows count once. Different readings of a loom at one time, different changes in one minute (even if one would be a repeat), and different details for one style are refused.
 - A style that isn't in styles.csv is refused. So is a visit or a verdict for a loom that has neither readings nor changes.

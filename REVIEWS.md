@@ -1,4 +1,5 @@
 # Reviews
+Bugs 1 to 5 below have since been fixed, and the owner has settled that closed minutes aren't idle.
 
 ## 2027-01-08, at ae3c6ef
 Two bugs were found, and the program wasn't changed. Unless a case says otherwise, it's `list` with no options, for one loom on 2026-03-02. The counter is read every 5 minutes all day, and the loom weaves at its style's speed. These are the styles:
