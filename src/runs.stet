@@ -113,7 +113,6 @@ fn last_of_run(
 
   var last = first
   for at in first + 1..stretches.size {
-    invariant first <= last < at
     invariant every i in first + 1..at {
       is_brief(stretches[i - 1].period.end, stretches[i].period.start, crew, closures, max_stop)
     }
