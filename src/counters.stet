@@ -12,7 +12,7 @@ const least_pace = 50
 const most_pace = 200
 
 // How many pairs of readings on one side of a stop give the pace there.
-pub const pace_pairs = 4
+const pace_pairs = 4
 
 // How much longer than it was a stop may seem, in hundredths of a minute. Counts are whole picks,
 // and an estimate may move some of them out of the pairs of readings that a stop is measured in.

@@ -100,6 +100,11 @@ test "readings in a closure don't tip the rule on earlier work, where 3 minutes 
   expect sample_by_change(closed) == sample_by_change(logs)
 }
 
+test "a closure between two running pairs of readings doesn't show a stop that they wouldn't" {
+  (logs, closed) = draw_read_closures(each(102_609, 115_778, 120_958, 134_150, 143_050))
+  expect sample_by_change(closed) == sample_by_change(logs)
+}
+
 test "a fast style's last cloth before a closure isn't overtime on a slow one" {
   counts = [
     (0, 0),

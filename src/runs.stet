@@ -1,5 +1,5 @@
 // Tells steady running from trials.
-import ./counters { Counter, Speed, Stretch, cloth_in, pace_pairs }
+import ./counters { Counter, Speed, Stretch, cloth_in }
 import ./periods { Minute, Period, Timeline }
 
 // Weaving with nothing but brief stops in it, such as for a broken thread.
@@ -80,6 +80,7 @@ pub fn split(
     }
   }
 
+  top_pace = stretches.max_by(stretch => stretch.best_pace)?.best_pace else return []
   var runs = List<Run>(), first = 0
   while first < stretches.size {
     if stretches[first].is_slow() {
@@ -87,7 +88,7 @@ pub fn split(
       continue
     }
 
-    last = last_of_run(stretches, first, counter, speed, crew, closures, max_stop)
+    last = last_of_run(stretches, first, top_pace, counter, speed, crew, closures, max_stop)
     runs.push(Run { stretches: stretches[first..last + 1] })
     first = last + 1
   }
@@ -99,6 +100,7 @@ pub fn split(
 fn last_of_run(
   stretches: [Stretch],
   first: Size,
+  top_pace: Int,
   counter: Counter,
   speed: Speed,
   crew: Timeline,
@@ -121,8 +123,11 @@ fn last_of_run(
     if not is_brief_stop(still, crew, closures, max_stop) { break }
     if stretches[at].is_slow() { continue }
 
-    if may_show_stop(stretches, last, at) {
-      between = Period { start: stretches[last].period.end, end: stretches[at].period.start }
+    // Measuring between all stretches would be slow. Where one follows another in open time, a stop
+    // can't show unless one of the two is down to about half of the loom's pace.
+    between = Period { start: stretches[last].period.end, end: stretches[at].period.start }
+    slower = min(stretches[last].best_pace, stretches[at].best_pace)
+    if closures.minutes_outside(between) > 0 or 9 * slower <= 5 * top_pace {
       stop = counter.stop_between(between, speed, closures)
       if stop.lost > i128(max_stop) * 100 or not crew.inside(stop.period).is_empty() { break }
     }
@@ -131,16 +136,6 @@ fn last_of_run(
   }
 
   last
-}
-
-// Measuring between all stretches would be slow. Most touch the next, and then there's no stop to
-// find unless one of the two is far below the pace nearby.
-fn may_show_stop(stretches: [Stretch], earlier: Int, later: Int) -> Bool {
-  if stretches[earlier].period.end < stretches[later].period.start { return true }
-
-  slower = min(stretches[earlier].best_pace, stretches[later].best_pace)
-  nearby = stretches[max(earlier - pace_pairs, 0)..min(later + pace_pairs + 1, stretches.size)]
-  nearby.any(stretch => 2 * stretch.best_pace > 3 * slower)
 }
 
 fn is_brief_stop(stop: Period, crew: Timeline, closures: Timeline, max_stop: Int) -> Bool {
