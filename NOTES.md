@@ -1,8 +1,5 @@
 # Notes
 
-## Open questions
-- **Should time that's lost with the crew there go by the loom's own pace?** A stop's length does. But a pair of readings with the crew there is no part of a steady run if it lost more than `--max-stop` minutes at the style's full speed. So with half-hourly readings, a one-minute call at a loom that weaves evenly at 82% adds an hour to a changeover. For now that stays, since the readings can't tell it from a crew that stops the loom in every pair, and a short trial must never end a changeover.
-
 ## Rules that must always hold
 1. A short trial run never ends a changeover, nor does cloth woven after the loom's next change counts as logged.
 2. A changeover runs from the last good cloth to steady good cloth. Cloth that quality hasn't approved never ends it.
@@ -38,7 +35,7 @@
 - The pace on each side of a stop is the second highest of the four pairs beyond the one that it reaches into, as far as the loom mostly ran, and passing over a closure. A side with fewer is made up from the other, and with just two it's the higher. With none, it's the faster of the two pairs that the stop reaches into. The slower pairs go by the lower side's pace.
 - A stop has to be over `--max-stop` by more than 3 seconds, since counts are whole picks, or by more than 20 if any of its counts are estimates.
 - A counter that shows more than twice the style's speed is at fault, which leaves out the changeover that it falls in. From the new style's first approval in the changeover until its run is steady, that's its own speed. For a pair of readings that begins before that approval, it's the faster style's.
-- If the crew was there, and the loom lost more than `--max-stop` minutes between two readings at the style's full speed, that time is no part of the new style's steady run. The minutes on both sides of a closure are judged together, and only those in which the cloth stood approved.
+- If the crew was there, and the loom lost more than `--max-stop` minutes between two readings at the style's full speed, that time is no part of the new style's steady run. That holds even for a loom that weaves evenly below its speed. The minutes on both sides of a closure are judged together, and only those in which the cloth stood approved.
 - Trial minutes are the picks divided by the new style's speed, rounded to the nearest minute for each pair of readings, with a half going up. They fall in closed time only if the mill was closed all the time between the two, or the picks are more than twice what the faster of the two styles would weave in the open part.
 - The minutes run between two readings are put next to the busier neighboring pair, passing over pairs that lie wholly in a closure and show no picks. They come first if the neighbors tie, or if one side has none left.
 - A rejection stands until the next approval, and outweighs one in the same minute. It ends a run of either style, however soon the cloth is approved again. Once a run is steady, a rejection doesn't reopen its changeover.
