@@ -1,13 +1,12 @@
 import random { Rng }
 import ./cells { start_of }
 import ./counters { Reading }
-import ./helpers { timeline }
+import ./helpers { period, timeline, usual }
 import ./histories { History, draw_history, other_style }
 import ./made_up { Logs, draw_logs, style }
 import ./model
 import ./readings { LoggedReading, in_whole_minutes }
-
-const usual = Rules { steady: 60, max_stop: 5, max_gap: 30 }
+import ./spells { Spell, count_at, readings_at, spells_of, steps }
 
 // What happened at one loom.
 data Story {
@@ -28,15 +27,11 @@ fn within(pairs: [(Minute, Minute)], minute: Int) -> Bool {
 }
 
 fn Story.mill(self) -> Mill {
-  var readings = List<Reading>(), count = 0
-  for at in 0..=@length {
-    if @jump_at == at { count += 1_000_000 }
-    if at % @read_every == 0 and not within(@unread, at) { readings.push(Reading { at, count }) }
-    if within(@weaving, at) { count += 500 }
-  }
-
+  var spells = spells_of(@weaving, 60 * 500)
+  if @jump_at is some(at) { spells += spells_of([(at - 1, at)], 60 * 1_000_000) }
+  minutes = steps(0, @length, @read_every).filter(at => not within(@unread, at))
   Logs {
-    readings,
+    readings: readings_at(minutes, spells),
     changes: @changes,
     approvals: @approvals,
     rejections: @rejections,
@@ -574,7 +569,7 @@ test "a counter fault leaves a change out or does no harm, whichever style is fa
 
 // A loom weaves A until minute 600 and B from 720, but for one stop.
 data Stoppage {
-  pace: Int,  // in picks an hour, where the styles' speed is 30,000
+  picks_an_hour: Int,  // where the styles' speed is 30,000
   at: Minute,
   open_minutes: Int,
   closed: (Minute, Minute),  // within the stop
@@ -587,8 +582,9 @@ fn draw_stoppage(edit rng: Rng, open_minutes: Int) -> Stoppage {
   at = [240, 750][rng.below(2)] + rng.below(15)
   closing = at + rng.below(open_minutes + 1)
   second = [-2, rng.below(60)][rng.below(2)]
+  rates = [30_000, 24_600, 16_500 + rng.below(13_500), 30_000 + rng.below(15_000)]
   Stoppage {
-    pace: [30_000, 24_600, 16_500 + rng.below(13_500), 30_000 + rng.below(15_000)][rng.below(4)],
+    picks_an_hour: rates[rng.below(4)],
     at,
     open_minutes,
     closed: (closing, closing + [0, 0, 60][rng.below(3)]),
@@ -602,13 +598,13 @@ fn Stoppage.restart(self) -> Minute { @at + @open_minutes + @closed.1 - @closed.
 
 // The change is logged early, so that a stop that ends A's run shows in the span too.
 fn Stoppage.span(self, max_stop: Size, visits: [(Minute, Minute)] = []) -> Period {
-  stood = [(@at, @restart()), (600, 720)]
+  weaving = timeline([(@at, @restart()), (600, 720)]).outside(period(-1, 1021))
+  spells = spells_of(weaving.map(each => (each.start, each.end)), @picks_an_hour)
   var logged = List<LoggedReading>()
   for due in 0..1020 by @step {
     if not @is_read_while_closed and @closed.0 < due < @closed.1 { continue }
     second = 60 * due + @seconds[due % @seconds.size]
-    lost = stood.sum(((start, end)) => second.clamp(60 * start, 60 * end) - 60 * start)
-    count = (60 + second - lost) * @pace / 3600
+    count = count_at(second, spells)
     logged.push(LoggedReading { line: due, at: start_of(0) + 1s * second, count })
   }
 
@@ -661,20 +657,16 @@ test "a longer stop or an attended one ends a run, if it's longer than the readi
 
 test "the cloth around a brief stop counts toward a steady run, wherever the readings fall" {
   (step, stop) = (each(1, 2, 5, 10), each(330..340))
-  (pace, expected) = each((400, "100-300"), (399, "not_steady"))
-  weaving = [(0, 100), (300, stop), (stop + 5, 380)]
-  readings = List.filled_by(400 / step, i => Reading {
-    at: i * step,
-    count: pace * weaving.sum(((start, end)) => (i * step).clamp(start, end) - start),
-  })
-
+  (picks_a_minute, expected) = each((400, "100-300"), (399, "not_steady"))
+  spells = spells_of([(0, 100), (300, stop), (stop + 5, 380)], 60 * picks_a_minute)
+  readings = readings_at(steps(0, 399, step), spells)
   logs = Logs { readings, changes: [(110, "A", "B")], approvals: [(200, "B")] }
   expect describe_spans(logs.mill()) == expected
 }
 
 test "a long stop shows though an estimate cuts up the pair of readings that it begins in" {
   stoppage = Stoppage {
-    pace: 30_000,
+    picks_an_hour: 30_000,
     at: 253,
     open_minutes: 20,
     closed: (0, 0),

@@ -1,4 +1,4 @@
-import ./helpers { period, timeline }
+import ./helpers { period, stretch, timeline }
 
 const speed = 100
 const day = period(0, 1440)
@@ -6,10 +6,6 @@ const always_open = timeline([])
 
 fn counter(readings: [(Minute, Size)]) -> Counter {
   Counter(readings.map(((at, count)) => Reading { at, count }))
-}
-
-fn stretch(start: Minute, end: Minute, pace: Int) -> Stretch {
-  Stretch { period: period(start, end), pace: min(pace, 100), best_pace: pace }
 }
 
 test "a loom mostly runs from half its speed, and gets no credit above its speed" {

@@ -1,6 +1,11 @@
+import ./changeovers { Rules }
+import ./counters { Stretch }
 import ./fit { Minutes, Sample }
 import ./kinds { Parts }
 import ./periods { Minute, Period, Timeline }
+
+// The rules that README.md gives for a command with no options.
+pub const usual = Rules { steady: 60, max_stop: 5, max_gap: 30 }
 
 // Few enough minutes that generated periods often overlap and touch.
 pub type Early = Int where 0 <= it <= 40
@@ -15,6 +20,10 @@ pub fn timeline(pairs: [(Minute, Minute)]) -> Timeline {
 
 pub fn is_in(periods: [Period], minute: Int) -> Bool {
   periods.any(each => each.start <= minute and minute < each.end)
+}
+
+pub fn stretch(start: Minute, end: Minute, pace: Int = 100) -> Stretch {
+  Stretch { period: period(start, end), pace: min(pace, 100), best_pace: pace }
 }
 
 // The base, and the parts with these initials.
@@ -42,7 +51,7 @@ pub const one_changeover: List<(Text, Text)> = [
   ("visits.csv", "loom,start,end\nT1,2026-03-02 07:30,2026-03-02 09:30"),
   ("closed.csv", "start,end\n2026-03-02 10:00,2026-03-02 11:00"),
   ("approvals.csv", approvals),
-  ("counters.csv", counters),
+  ("counters.csv", readings),
 ]
 
 const approvals = """
@@ -51,7 +60,7 @@ const approvals = """
   T1,2026-03-02 12:15,Dimi,approved
   """
 
-const counters = """
+const readings = """
   loom,time,picks
   T1,2026-03-02 06:00,0
   T1,2026-03-02 06:30,18000

@@ -1,8 +1,9 @@
 import random
 import system { FakeDisk }
 import ./cells { parse_time }
-import ./changeovers { Outcome, Rules, rebuild }
-import ./helpers { one_changeover, period }
+import ./changeovers { rebuild }
+import ./helpers { one_changeover, period, usual }
+import ./spells { Spell, count_at }
 
 with Fs, Disk, FileInfo, FileControl = FakeDisk.new()
 
@@ -112,7 +113,7 @@ fn load_counts(
 
 // Steady from this many minutes after the approval, or else why not.
 fn ending(mill: Mill) -> Text {
-  match rebuild(mill, Rules { steady: 60, max_stop: 5, max_gap: 30 })[0].outcome {
+  match rebuild(mill, usual)[0].outcome {
     :measured(found) => "{found.minutes.span.end - minute_of(approval())}"
     :left_out(reason) => "{reason.name}"
   }
@@ -188,10 +189,9 @@ test "an hour's cloth is steady on any seconds, and a second less isn't" (seed: 
 }
 
 // Readings at these seconds, of a loom that weaves at full speed in these spells.
-fn counts_at(seconds: [Int], spells: [(Int, Int)]) -> List<(Duration, Int)> {
-  seconds.map(at => {
-    (1s * at, spells.sum(((start, end)) => at.clamp(start, end) - start) * 500 / 60)
-  })
+fn counts_at(seconds: [Int], weaving: [(Int, Int)]) -> List<(Duration, Int)> {
+  spells = weaving.map(((start, end)) => Spell { start, end, picks_an_hour: 60 * 500 })
+  seconds.map(at => (1s * at, count_at(at, spells)))
 }
 
 test "a stop that the readings show parts two trials, on whatever second it begins" {

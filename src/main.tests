@@ -3,7 +3,7 @@ import random { Rng }
 import server/scenarios { CommandResult, read_file, run_command, start_command, write_file }
 import ./cells { format_minute, minute_of, parse_time }
 import ./changeovers { Reason }
-import ./helpers { Early, between, is_in, one_changeover, period }
+import ./helpers { Early, between, is_in, one_changeover, period, usual }
 import ./kinds { kind_of }
 import ./made_up { Logs, draw_logs, style }
 import ./periods { Period }
@@ -398,7 +398,7 @@ fn period_cells(ends: (Int, Int)) -> Text { "{format_minute(ends.0)},{format_min
 
 // What `list` should say of each of the loom's changes, with one space between words.
 fn rows_for(name: Str, logs: Logs) -> List<Text> {
-  alone = changeovers.rebuild(logs.mill(), Rules { steady: 60, max_stop: 5, max_gap: 30 })
+  alone = changeovers.rebuild(logs.mill(), usual)
   List.filled_by(logs.changes.size, index => {
     (at, from, to) = logs.changes[index]
     details = match alone[index].outcome {

@@ -1,7 +1,7 @@
 import random
-import ./changeovers { IdleLimit, Rules }
+import ./changeovers { IdleLimit }
 import ./counters { Reading }
-import ./helpers { kind, sample }
+import ./helpers { kind, sample, usual }
 import ./made_up { Logs, draw_logs }
 
 fn row(samples: [Sample], initials: Str) -> Row { Plan(samples).row(kind(initials)) }
@@ -38,7 +38,7 @@ test "percentiles are times that were seen" {
 }
 
 fn changeovers_in(logs: Logs, max_idle: IdleLimit?) -> List<Changeover> {
-  rebuilt = changeovers.rebuild(logs.mill(), Rules { steady: 60, max_stop: 5, max_gap: 30 })
+  rebuilt = changeovers.rebuild(logs.mill(), usual)
   changeovers.leave_out_idle(rebuilt, max_idle)
 }
 

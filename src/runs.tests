@@ -1,22 +1,13 @@
-import ./counters { Percent, Reading }
-import ./helpers { period, timeline }
+import ./counters { Reading }
+import ./helpers { stretch, timeline }
 import ./periods { all_time }
-
-fn stretch(start: Minute, end: Minute, pace: Percent = 100) -> Stretch {
-  Stretch { period: period(start, end), pace, best_pace: pace }
-}
+import ./spells { readings_at, spells_of }
 
 // The runs of a loom that weaves at full speed in these spells, and is read as each begins and
 // ends.
 fn ends(spells: [(Minute, Minute)], crew: Timeline, closures: Timeline) -> List<(Int, Int)> {
-  var readings = List<Reading>(), count = 0
-  for (start, end) in spells {
-    readings.push(Reading { at: start, count })
-    count += 100 * (end - start)
-    readings.push(Reading { at: end, count })
-  }
-
-  counter = Counter(readings)
+  minutes = spells.flat_map(((start, end)) => [start, end])
+  counter = Counter(readings_at(minutes, spells_of(spells, 60 * 100)))
   found = split(counter.stretches(all_time, 100, closures), counter, 100, crew, closures, 5)
   found.map(run => (run.start(), run.end()))
 }
