@@ -3,6 +3,8 @@ import ./changeovers { IdleLimit }
 import ./counters { Reading }
 import ./helpers { kind, sample, usual }
 import ./made_up { Logs, draw_logs }
+import ./periods { Minute }
+import ./spells { readings_at, spells_of, steps }
 
 fn row(samples: [Sample], initials: Str) -> Row { Plan(samples).row(kind(initials)) }
 
@@ -64,20 +66,16 @@ test "closures that move everything after them later leave the plan as it was" (
   expect samples_in(closed, max_idle) == samples_in(logs, max_idle)
 }
 
-// Drawn logs, and the same with closures all through which the standing counter is read.
-fn draw_read_closures(seed: u32) -> (Logs, Logs) {
-  var rng = random.new(seed)
-  logs = draw_logs(edit rng, [1, 5, 15, 30][rng.below(4)])
-  var closed = copy logs
-  for index, last in reverse logs.readings {
-    if rng.below(logs.readings.size) >= 10 { continue }
-    closed = closed.with_closure(last.at, 60, true)
-    for after in [60, 40, 20] {
-      closed.readings.insert(index + 1, Reading { ..last, at: last.at + after })
-    }
+// The mill closes for an hour after the reading at this minute, and the standing counter is read
+// all through it.
+fn with_read_closure(logs: Logs, at: Minute) -> Logs {
+  index = logs.readings.find_where(each => each.at == at) else panic("there's a reading then")
+  var closed = logs.with_closure(at, 60, true)
+  for after in [60, 40, 20] {
+    closed.readings.insert(index + 1, Reading { ..logs.readings[index], at: at + after })
   }
 
-  (logs, closed)
+  closed
 }
 
 // Each change's kind and its work, waiting and trial minutes, or none if it was left out.
@@ -88,21 +86,51 @@ fn sample_by_change(logs: Logs, max_idle: IdleLimit? = none) -> List<Sample?> {
 test "reading a standing counter through closures alters neither what's measured nor its minutes" (
   seed: u32,
 ) {
-  (logs, closed) = draw_read_closures(seed)
+  var rng = random.new(seed)
+  logs = draw_logs(edit rng, [1, 5, 15, 30][rng.below(4)])
+  var closed = copy logs
+  for last in reverse logs.readings {
+    if rng.below(logs.readings.size) < 10 { closed = with_read_closure(closed, last.at) }
+  }
+
   expect sample_by_change(closed) == sample_by_change(logs)
 
   max_idle = Int(seed) % 60
   expect sample_by_change(closed, max_idle) == sample_by_change(logs, max_idle)
 }
 
-test "readings in a closure don't tip the rule on earlier work, where 3 minutes would" {
-  (logs, closed) = draw_read_closures(128)
-  expect sample_by_change(closed) == sample_by_change(logs)
+// A is repaired from 90 to 110. The readings at 90 and 120 show 10 minutes' weaving, which go next
+// to the busier pair after them and leave 20 of work. Were a closed pair at 120 taken for that
+// neighbor, they'd come first and leave 10.
+test "readings in a closure don't tip the rule on earlier work" {
+  (work, is_measured) = each((19, false), (20, true))
+  weaving = spells_of([(0, 84), (110, 210), (240, 330)], 60 * 500)
+  logs = Logs {
+    readings: readings_at(steps(0, 330, 30), weaving),
+    changes: [(210, "A", "B")],
+    approvals: [(240, "B")],
+    visits: [(90, 110), (210, 210 + work)],
+  }
+
+  found = sample_by_change(with_read_closure(logs, 120))
+  expect found == sample_by_change(logs)
+  expect (found[0] is not none) == is_measured
 }
 
+// Wide weaves evenly from 120, at less than half of Twill's picks. Were a stop looked for at 180
+// just because the mill closed there, it would go by Twill's picks, and Wide would seem to have
+// stood.
 test "a closure between two running pairs of readings doesn't show a stop that they wouldn't" {
-  (logs, closed) = draw_read_closures(each(102_609, 115_778, 120_958, 134_150, 143_050))
-  expect sample_by_change(closed) == sample_by_change(logs)
+  weaving = spells_of([(0, 120)], 60 * 600) + spells_of([(120, 240)], 60 * 280)
+  logs = Logs {
+    readings: readings_at(steps(0, 240, 30), weaving),
+    changes: [(120, "Twill", "Wide")],
+    approvals: [(150, "Wide")],
+  }
+
+  found = sample_by_change(with_read_closure(logs, 180))
+  expect found == sample_by_change(logs)
+  expect found[0]?.minutes == Minutes { work: 0, waiting: 6, trial: 24 }
 }
 
 test "a fast style's last cloth before a closure isn't overtime on a slow one" {
