@@ -1490,282 +1490,3 @@ test "the largest idle limit leaves nothing out" with scenarios {
     expect run_command("plan logs --max-idle {Int.max_value()}") == run_command("plan logs")
   })
 }
-
-// A loom's logs, with the times that `from_monday` reads. Unless they say otherwise, A is changed
-// to B at 08:00, and the crew is there until B is approved at 10:00.
-data Shift {
-  weaving: List<(Text, Text, Int)>,  // from when, until when, and the picks a minute
-  read_every: Int = 5,
-  unread: (Text, Text) = ("00:00", "00:00"),  // there are no readings between these two
-  changes: List<(Text, Text, Text)> = [("08:00", "A", "B")],
-  approvals: List<(Text, Text)> = [("10:00", "B")],
-  visits: List<(Text, Text)> = [("08:00", "10:00")],
-}
-
-fn minute_at(clock: Str) -> Minute {
-  minute_of(parse_time(from_monday(clock)) else panic("that isn't a time"))
-}
-
-// The counter is read from when the loom first weaves until it last does.
-fn Shift.readings(self) -> List<(Minute, Int)> {
-  spells = @weaving.map(((start, end, pace)) => (minute_at(start), minute_at(end), pace))
-  var found = List<(Minute, Int)>()
-  for at in spells[0].0..=spells[spells.size - 1].1 by @read_every {
-    if minute_at(@unread.0) < at < minute_at(@unread.1) { continue }
-    found.push((at, spells.sum(((start, end, pace)) => (at.clamp(start, end) - start) * pace)))
-  }
-
-  found
-}
-
-// The looms are T1, T2 and so on.
-fn with_shifts(looms: [Shift], scene: fn()) {
-  var counters = "loom,time,picks\n", changes = "loom,time,from,to\n"
-  var approvals = "loom,time,style,result\n", visits = "loom,start,end\n"
-  for index, shift in looms {
-    loom = "T{index + 1}"
-    for (at, count) in shift.readings() { counters += "{loom},{format_minute(at)},{count}\n" }
-    for (at, from, to) in shift.changes { changes += "{loom},{from_monday(at)},{from},{to}\n" }
-    for (at, name) in shift.approvals { approvals += "{loom},{from_monday(at)},{name},approved\n" }
-    for (start, end) in shift.visits {
-      visits += "{loom},{from_monday(start)},{from_monday(end)}\n"
-    }
-  }
-
-  styles = """
-    style,yarn,width,pattern,speed
-    A,c,190,p,600
-    B,c,190,t,600
-    C,l,190,p,400
-    D,l,280,t,700
-    """
-  scenarios.run(main, autostart: false, () => {
-    write_file("logs/styles.csv", styles)
-    write_file("logs/counters.csv", counters)
-    write_file("logs/changes.csv", changes)
-    write_file("logs/approvals.csv", approvals)
-    write_file("logs/visits.csv", visits)
-    scene()
-  })
-}
-
-test "a closed day neither adds to an idle stretch nor ends it" with scenarios {
-  waited = Shift {
-    weaving: [("06:00", "08:00", 600), ("36:00", "38:00", 600)],
-    read_every: 30,
-    unread: ("09:00", "33:00"),
-    approvals: [("36:00", "B")],
-    visits: [("34:00", "36:00")],
-  }
-
-  expected = """
-    Measured: 1
-    Loom  From  To  Change   Last good cloth   Steady again      Work  Waiting  Trial  Closed  Span
-    T1    A     B   pattern  2026-03-02 08:00  2026-03-03 12:00   120      120      0    1440  1680
-
-    Left out: 1
-    Loom  From  To  Logged            Why
-    T2    A     B   2026-03-02 08:00  the loom stood idle too long (see --max-idle)
-
-    """
-  with_shifts([waited, Shift { ..waited, visits: [("34:01", "36:00")] }], () => {
-    write_file("logs/closed.csv", "start,end\n2026-03-02 09:00,2026-03-03 09:00")
-    expect run_command("list logs --max-idle 120") == CommandResult { stdout: expected }
-  })
-}
-
-test "a gap in the readings that swallows the setup leaves the change out" with scenarios {
-  swallowed = Shift {
-    weaving: [("04:00", "08:00", 600), ("09:00", "09:30", 600), ("11:00", "13:00", 600)],
-    unread: ("07:00", "09:10"),
-    approvals: [("11:00", "B")],
-    visits: [("08:00", "09:00"), ("09:30", "11:00")],
-  }
-
-  long_trial = Shift {
-    weaving: [("04:00", "08:00", 600), ("10:00", "13:00", 600), ("13:20", "15:00", 600)],
-    unread: ("07:00", "12:00"),
-    approvals: [("13:20", "B")],
-    visits: [("08:00", "10:00"), ("13:00", "13:20")],
-  }
-
-  logged_late = Shift { ..swallowed, changes: [("10:00", "A", "B")] }
-  no_crew = Shift { ..swallowed, unread: ("05:00", "07:00") }
-  expected = """
-    Measured: 1
-    Loom  From  To  Change   Last good cloth   Steady again      Work  Waiting  Trial  Closed  Span
-    T4    A     B   pattern  2026-03-02 08:00  2026-03-02 11:00   150        0     30       0   180
-
-    Left out: 3
-    Loom  From  To  Logged            Why
-    T1    A     B   2026-03-02 08:00  the counter readings are too far apart (see --max-gap)
-    T2    A     B   2026-03-02 08:00  the counter readings are too far apart (see --max-gap)
-    T3    A     B   2026-03-02 10:00  the counter readings are too far apart (see --max-gap)
-
-    """
-  with_shifts([swallowed, long_trial, logged_late, no_crew], () => {
-    expect run_command("list logs") == CommandResult { stdout: expected }
-  })
-}
-
-test "a repair in a gap only leaves a change out if the look back reaches the gap" with scenarios {
-  long_before = Shift {
-    weaving: [("00:00", "02:00", 600), ("02:20", "08:00", 600), ("10:00", "13:00", 600)],
-    read_every: 15,
-    unread: ("01:30", "03:30"),
-    visits: [("02:00", "02:20"), ("08:00", "10:00")],
-  }
-
-  recent = Shift {
-    weaving: [("00:00", "05:00", 600), ("05:20", "08:00", 600), ("10:00", "13:00", 600)],
-    read_every: 15,
-    unread: ("04:30", "06:30"),
-    visits: [("05:00", "05:20"), ("08:00", "10:00")],
-  }
-
-  approved_since = Shift { ..recent, approvals: [("07:00", "A"), ("10:00", "B")] }
-  expected = """
-    Measured: 2
-    Loom  From  To  Change   Last good cloth   Steady again      Work  Waiting  Trial  Closed  Span
-    T1    A     B   pattern  2026-03-02 08:00  2026-03-02 10:00   120        0      0       0   120
-    T2    A     B   pattern  2026-03-02 08:00  2026-03-02 10:00   120        0      0       0   120
-
-    Left out: 1
-    Loom  From  To  Logged            Why
-    T3    A     B   2026-03-02 08:00  the counter readings are too far apart (see --max-gap)
-
-    """
-  with_shifts([long_before, approved_since, recent], () => {
-    expect run_command("list logs") == CommandResult { stdout: expected }
-  })
-}
-
-test "the next style's cloth doesn't end a changeover, though its change is logged late"
-    with scenarios {
-  sample = Shift {
-    weaving: [("06:00", "08:00", 600), ("10:00", "10:40", 400), ("12:40", "15:00", 560)],
-    changes: [("08:00", "A", "C"), ("13:45", "C", "D")],
-    approvals: [("10:00", "C"), ("12:40", "D")],
-    visits: [("08:00", "10:00"), ("10:40", "12:40")],
-  }
-
-  short_order = Shift {
-    ..sample,
-    weaving: [("06:00", "08:00", 600), ("10:00", "11:40", 400), ("12:40", "15:00", 560)],
-    visits: [("08:00", "10:00"), ("11:40", "12:40")],
-  }
-
-  expected = """
-    Measured: 2
-    Loom  From  To  Change           Last good cloth   Steady again      Work  Waiting  Trial  Closed  Span
-    T2    A     C   yarn             2026-03-02 08:00  2026-03-02 10:00   120        0      0       0   120
-    T2    C     D   width + pattern  2026-03-02 11:40  2026-03-02 12:40    60        0      0       0    60
-
-    Left out: 2
-    Loom  From  To  Logged            Why
-    T1    A     C   2026-03-02 08:00  the new style has no steady run while approved
-    T1    C     D   2026-03-02 13:45  the old style has no steady approved run before it
-
-    """
-  with_shifts([sample, short_order], () => {
-    expect run_command("list logs") == CommandResult { stdout: expected }
-  })
-}
-
-test "a counter fault goes by the new style's own speed, from its approval until it's steady"
-    with scenarios {
-  looms = [("10:45", "11:00"), ("11:45", "12:00")].map(((start, end)) => Shift {
-    weaving: [("06:00", "08:00", 700), (start, end, 800), ("10:00", "13:00", 400)],
-    read_every: 15,
-    changes: [("08:00", "D", "C")],
-    approvals: [("10:00", "C")],
-  })
-
-  expected = """
-    Measured: 1
-    Loom  From  To  Change           Last good cloth   Steady again      Work  Waiting  Trial  Closed  Span
-    T2    D     C   width + pattern  2026-03-02 08:00  2026-03-02 10:00   120        0      0       0   120
-
-    Left out: 1
-    Loom  From  To  Logged            Why
-    T1    D     C   2026-03-02 08:00  the counter rose faster than the loom can weave
-
-    """
-  with_shifts(looms, () => {
-    expect run_command("list logs") == CommandResult { stdout: expected }
-  })
-}
-
-// B has two trials with a stop between them, and the crew comes back after the second.
-fn two_trials(stop: Text, restart: Text) -> Shift {
-  Shift {
-    weaving: [
-      ("06:00", "08:00", 600),
-      ("10:00", stop, 600),
-      (restart, "11:15", 600),
-      ("15:00", "16:30", 600),
-    ],
-    visits: [("08:00", "10:00"), ("11:15", "15:00")],
-  }
-}
-
-test "a stop is as long as the minutes that the readings show as lost" with scenarios {
-  looms = [two_trials("10:33", "10:42"), two_trials("10:34", "10:40"), two_trials("10:33", "10:38")]
-  up_to_5 = """
-    Measured: 3
-    Loom  From  To  Change   Last good cloth   Steady again      Work  Waiting  Trial  Closed  Span
-    T1    A     B   pattern  2026-03-02 08:00  2026-03-02 15:00   345        9     66       0   420
-    T2    A     B   pattern  2026-03-02 08:00  2026-03-02 15:00   345        6     69       0   420
-    T3    A     B   pattern  2026-03-02 08:00  2026-03-02 10:00   120        0      0       0   120
-
-    Left out: 0
-
-    """
-  up_to_8 = """
-    Measured: 3
-    Loom  From  To  Change   Last good cloth   Steady again      Work  Waiting  Trial  Closed  Span
-    T1    A     B   pattern  2026-03-02 08:00  2026-03-02 15:00   345        9     66       0   420
-    T2    A     B   pattern  2026-03-02 08:00  2026-03-02 10:00   120        0      0       0   120
-    T3    A     B   pattern  2026-03-02 08:00  2026-03-02 10:00   120        0      0       0   120
-
-    Left out: 0
-
-    """
-  with_shifts(looms, () => {
-    expect run_command("list logs") == CommandResult { stdout: up_to_5 }
-    expect run_command("list logs --max-stop 8") == CommandResult { stdout: up_to_8 }
-  })
-}
-
-// The loom weaves at 82% of its speed, and B stops once.
-fn one_stop(stop: Text, restart: Text) -> Shift {
-  Shift { weaving: [("06:00", "08:00", 492), ("10:00", stop, 492), (restart, "13:00", 492)] }
-}
-
-test "a brief stop of a loom below its speed ends no run, unless the crew attends" with scenarios {
-  looms = [
-    one_stop("10:48", "10:52"),
-    Shift {
-      weaving: [("00:00", "03:18", 492), ("03:22", "08:00", 492), ("10:00", "13:00", 492)],
-      changes: [("02:00", "A", "B")],
-    },
-    Shift { ..one_stop("10:43", "10:47"), read_every: 10 },
-    one_stop("10:44", "10:50"),
-    Shift { ..one_stop("10:46", "10:50"), visits: [("08:00", "10:00"), ("10:46", "10:50")] },
-  ]
-  expected = """
-    Measured: 5
-    Loom  From  To  Change   Last good cloth   Steady again      Work  Waiting  Trial  Closed  Span
-    T2    A     B   pattern  2026-03-02 08:00  2026-03-02 10:00   120        0      0       0   120
-    T1    A     B   pattern  2026-03-02 08:00  2026-03-02 10:00   120        0      0       0   120
-    T3    A     B   pattern  2026-03-02 08:00  2026-03-02 10:00   120        0      0       0   120
-    T4    A     B   pattern  2026-03-02 08:00  2026-03-02 10:50   120       15     35       0   170
-    T5    A     B   pattern  2026-03-02 08:00  2026-03-02 10:50   124        9     37       0   170
-
-    Left out: 0
-
-    """
-  with_shifts(looms, () => {
-    expect run_command("list logs") == CommandResult { stdout: expected }
-  })
-}

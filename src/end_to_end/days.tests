@@ -1,0 +1,92 @@
+// The way to describe a loom's day to the command. To add a test, go to its subject's file in this
+// folder, describe each loom as a `Day`, and run the command inside `with_days`.
+import ../cells { minute_of, parse_time }
+import ../made_up { Logs }
+import ../mill { Style }
+import ../periods { Minute }
+import ../spells { Spell, count_at, steps }
+import ./folders { Folder, Log, on_a_machine, period_cells }
+
+// Unless it says otherwise, A is changed to B at 08:00, and the crew is there until B is approved
+// at 10:00. Times are written as `moment` reads them.
+pub data Day {
+  weaving: List<(Text, Text, PicksAMinute)>,  // from when and until when. Overlaps add up.
+  read: Read = :every(5),
+  unread: (Text, Text)? = none,  // there are no readings between these two
+  changes: List<(Text, Text, Text)> = [("08:00", "A", "B")],
+  approvals: List<(Text, Text)> = [("10:00", "B")],
+  rejections: List<(Text, Text)> = [],
+  visits: List<(Text, Text)> = [("08:00", "10:00")],
+}
+
+pub type PicksAMinute = Decimal(1)
+
+// When the counter is read.
+pub type Read =
+  | every(minutes: Int)  // from when the loom first weaves until it last does
+
+const styles = [
+  Style { name: "A", yarn: "c", width: 190, pattern: "p", speed: 600 },
+  Style { name: "B", yarn: "c", width: 190, pattern: "t", speed: 600 },
+  Style { name: "C", yarn: "l", width: 190, pattern: "p", speed: 400 },
+  Style { name: "D", yarn: "l", width: 280, pattern: "t", speed: 700 },
+]
+
+// The looms are T1, T2 and so on, and their logs are in the folder logs/.
+pub fn with_days(looms: [Day], scene: fn()) {
+  var folder = Folder(styles)
+  for index, day in looms {
+    folder.add_loom("T{index + 1}", day.events())
+    folder.add_counts("T{index + 1}", day.counts())
+  }
+
+  on_a_machine(() => {
+    folder.write()
+    scene()
+  })
+}
+
+// Without this, the mill never closes.
+pub fn write_closed(periods: [(Text, Text)]) {
+  Log.closed.write(periods.map(ends => period_cells(minutes_of(ends))))
+}
+
+// A time with no date is on Monday 2026-03-02.
+pub fn moment(time: Str) -> Moment {
+  parse_time(time) else parse_time("2026-03-02 {time}") else panic("that isn't a time")
+}
+
+fn minute(time: Str) -> Minute { minute_of(moment(time)) }
+
+fn minutes_of(ends: (Text, Text)) -> (Minute, Minute) { (minute(ends.0), minute(ends.1)) }
+
+// All but the counter's readings.
+fn Day.events(self) -> Logs {
+  Logs {
+    changes: @changes.map(((at, from, to)) => (minute(at), from, to)),
+    approvals: @approvals.map(((at, style)) => (minute(at), style)),
+    rejections: @rejections.map(((at, style)) => (minute(at), style)),
+    visits: @visits.map(minutes_of),
+  }
+}
+
+fn Day.counts(self) -> List<(Moment, Size)> {
+  spells = @weaving.map(((start, end, picks)) => Spell {
+    start: moment(start).seconds(),
+    end: moment(end).seconds(),
+    picks_an_hour: 6 * picks.units,
+  })
+
+  var seconds = @read.seconds(spells)
+  if @unread is some((start, end)) {
+    seconds.retain(second => not (moment(start).seconds() < second < moment(end).seconds()))
+  }
+
+  seconds.map(second => (Moment.from_seconds(second), count_at(second, spells)))
+}
+
+fn Read.seconds(self, spells: [Spell]) -> List<Int> {
+  match self {
+    :every(minutes) => steps(spells[0].start, spells[spells.size - 1].end, 60 * minutes)
+  }
+}

@@ -1,0 +1,59 @@
+// Writes the folder logs/ on a simulated machine, where the real main reads it.
+import server/scenarios { write_file }
+import ../cells { format_minute, start_of }
+import ../made_up { Logs }
+import ../main
+import ../mill { Style }
+import ../periods { Minute }
+
+pub table Log | header: Str {
+  styles      | "style,yarn,width,pattern,speed"
+  counters    | "loom,time,picks"
+  changes     | "loom,time,from,to"
+  approvals   | "loom,time,style,result"
+  visits      | "loom,start,end"
+  closed      | "start,end"
+  orders      | "loom,step,style,picks,due,allow"
+}
+
+pub fn Log.write(self, rows: [Text]) {
+  write_file("logs/{@name}.csv", "{@header}\n{rows.join("\n")}")
+}
+
+// The rows of each log that's to be written.
+pub type Folder { rows: Map<Log, List<Text>> }
+
+pub fn Folder.new(styles: [Style]) -> Folder {
+  var folder = Folder { rows: Map() }
+  rows = styles.map(each => "{each.name},{each.yarn},{each.width},{each.pattern},{each.speed}")
+  folder.add(:styles, rows)
+  folder
+}
+
+pub fn Folder.add(edit self, log: Log, rows: [Text]) { @rows.get_or_insert(log, []).extend(rows) }
+
+pub fn Folder.add_loom(edit self, loom: Str, logs: Logs) {
+  @add_counts(loom, logs.readings.map(each => (start_of(each.at), each.count)))
+  @add(:changes, logs.changes.map(((at, from, to)) => "{loom},{format_minute(at)},{from},{to}"))
+  for (verdicts, result) in [(logs.approvals, "onay"), (logs.rejections, "ret")] {
+    @add(:approvals, verdicts.map(((at, style)) => "{loom},{format_minute(at)},{style},{result}"))
+  }
+
+  @add(:visits, logs.visits.map(ends => "{loom},{period_cells(ends)}"))
+}
+
+// These readings may have seconds.
+pub fn Folder.add_counts(edit self, loom: Str, counts: [(Moment, Size)]) {
+  @add(:counters, counts.map(((at, count)) => "{loom},{"{at}".trim_suffix("Z")},{count}"))
+}
+
+pub fn Folder.write(self) {
+  for log, rows in @rows { log.write(rows) }
+}
+
+pub fn period_cells(ends: (Minute, Minute)) -> Text {
+  "{format_minute(ends.0)},{format_minute(ends.1)}"
+}
+
+// The scene may write files and run commands.
+pub fn on_a_machine(scene: fn()) { scenarios.run(main.main, autostart: false, scene) }
