@@ -445,348 +445,8 @@ test "each row of changes.csv is one row of list, which no other loom's logs aff
 
 const monday = "2026-03-02"
 
-// One loom's logs for that day. It changes from Poplin.
-data Day {
-  counts: List<(Text, Int)>,
-  to: Text,
-  logged: List<Text> = ["08:10"],
-  approvals: List<(Text, Text)>,
-  visits: List<(Text, Text)>,
-}
-
 fn on_monday(clock: Str) -> Moment {
   parse_time("{monday} {clock}") else panic("that isn't a time")
-}
-
-fn clock_of(moment: Moment) -> Text { "{moment}"[11..19] }
-
-// Readings this far apart, of a counter that rises evenly from each of these counts to the next.
-fn read_every(step: Duration, corners: [(Text, Int)]) -> List<(Text, Int)> {
-  var counts: List<(Text, Int)> = [corners[0]]
-  for i in 1..corners.size {
-    (start, first) = (on_monday(corners[i - 1].0), corners[i - 1].1)
-    steps = (on_monday(corners[i].0) - start).ms() / step.ms()
-    for k in 1..=steps {
-      counts.push((clock_of(start + step * k), first + (corners[i].1 - first) * k / steps))
-    }
-  }
-
-  counts
-}
-
-// The looms are T1, T2 and so on.
-fn expect_monday(command: Str, looms: [Day], closed: [(Text, Text)], expected: Str) {
-  var counters = "loom,time,picks\n", changes = "loom,time,from,to\n"
-  var approvals = "loom,time,style,result\n", visits = "loom,start,end\n"
-  for index, day in looms {
-    row = "T{index + 1},{monday}"
-    for (at, count) in day.counts { counters += "{row} {at},{count}\n" }
-    for at in day.logged { changes += "{row} {at},Poplin,{day.to}\n" }
-    for (at, name) in day.approvals { approvals += "{row} {at},{name},approved\n" }
-    for (start, end) in day.visits { visits += "{row} {start},{monday} {end}\n" }
-  }
-
-  closures = closed.map(((start, end)) => "{monday} {start},{monday} {end}\n").join("")
-  styles = """
-    style,yarn,width,pattern,speed
-    Poplin,pamuk,190,bez,600
-    Gabardin,pamuk,190,dimi,600
-    Keten,keten,280,dimi,500
-    """
-  scenarios.run(main, autostart: false, () => {
-    write_file("logs/styles.csv", styles)
-    write_file("logs/counters.csv", counters)
-    write_file("logs/changes.csv", changes)
-    write_file("logs/approvals.csv", approvals)
-    write_file("logs/visits.csv", visits)
-    write_file("logs/closed.csv", "start,end\n{closures}")
-    expect run_command("{command} logs") == CommandResult { stdout: expected }
-  })
-}
-
-fn to_keten(counts: [(Text, Int)]) -> Day {
-  Day { counts, to: "Keten", approvals: [("11:00", "Keten")], visits: [("08:00", "10:00")] }
-}
-
-test "inching isn't trial, but half a minute's picks between two readings are" with scenarios {
-  inched = read_every(5m, [
-    ("06:00", 0),
-    ("08:00", 72_000),
-    ("10:00", 72_288),
-    ("10:20", 82_288),
-    ("11:00", 82_288),
-    ("12:30", 127_288),
-  ])
-  half_a_minute = read_every(5m, [
-    ("06:00", 0),
-    ("08:00", 72_000),
-    ("08:25", 72_000),
-    ("08:30", 72_249),
-    ("08:55", 72_249),
-    ("09:00", 72_499),
-    ("10:00", 72_499),
-    ("10:20", 82_499),
-    ("11:00", 82_499),
-    ("12:30", 127_499),
-  ])
-  ran_on = read_every(5m, [
-    ("06:00", 0),
-    ("08:00", 72_000),
-    ("10:00", 72_000),
-    ("10:20", 82_000),
-    ("10:25", 82_749),
-    ("11:00", 82_749),
-    ("12:30", 127_749),
-  ])
-  expected = """
-    Measured: 3
-    Loom  From    To     Change                  Last good cloth   Steady again      Work  Waiting  Trial  Closed  Span
-    T1    Poplin  Keten  yarn + width + pattern  2026-03-02 08:00  2026-03-02 11:00   120       40     20       0   180
-    T2    Poplin  Keten  yarn + width + pattern  2026-03-02 08:00  2026-03-02 11:00   119       40     21       0   180
-    T3    Poplin  Keten  yarn + width + pattern  2026-03-02 08:00  2026-03-02 11:00   120       39     21       0   180
-
-    Left out: 0
-
-    """
-  expect_monday("list", [to_keten(inched), to_keten(half_a_minute), to_keten(ran_on)], [], expected)
-}
-
-// A changeover from 08:00 to 11:00, with a trial of 20 minutes, and the counts that follow it.
-fn logged_at(logged: [Text], later: [(Text, Int)] = [("12:30", 127_000)]) -> Day {
-  counts: List<(Text, Int)> = [
-    ("06:00", 0),
-    ("08:00", 72_000),
-    ("10:00", 72_000),
-    ("10:20", 82_000),
-    ("11:00", 82_000),
-  ]
-  Day { ..to_keten(read_every(10m, counts + later)), logged }
-}
-
-test "a change that's logged again is measured once" with scenarios {
-  expected = """
-    Measured: 2
-    Loom  From    To     Change                  Last good cloth   Steady again      Work  Waiting  Trial  Closed  Span
-    T1    Poplin  Keten  yarn + width + pattern  2026-03-02 08:00  2026-03-02 11:00   120       40     20       0   180
-    T2    Poplin  Keten  yarn + width + pattern  2026-03-02 08:00  2026-03-02 11:00   120       40     20       0   180
-
-    Left out: 3
-    Loom  From    To     Logged            Why
-    T1    Poplin  Keten  2026-03-02 08:11  it repeats the change logged before it
-    T2    Poplin  Keten  2026-03-02 09:00  it repeats the change logged before it
-    T2    Poplin  Keten  2026-03-02 10:40  it repeats the change logged before it
-
-    """
-  looms = [logged_at(["08:10", "08:11"]), logged_at(["08:20", "09:00", "10:40"])]
-  expect_monday("list", looms, [], expected)
-}
-
-test "plan counts a repeat, and allows nothing for it" with scenarios {
-  expected = """
-    Measured 1 of 2 style changes.
-    Left out 1: it repeats the change logged before it.
-    180 minutes in all: 120 work, 40 waiting, 20 trial and 0 closed.
-
-    Minutes that each change adds
-    Change                         Seen  Work  Waiting  Trial  Total  ±
-    base + yarn + width + pattern     1   120       40     20    180  -
-    Every changeover takes the base. ± is the total's standard error.
-    base + yarn + width + pattern: these logs can't separate them, so they share one cost.
-
-    Minutes to allow while the mill is open
-    Change                  Basis     Seen  Work  Waiting  Trial  Allow  Median  8 in 10
-    style only              unknown      0     -        -      -      -       -        -
-    yarn                    unknown      0     -        -      -      -       -        -
-    width                   unknown      0     -        -      -      -       -        -
-    pattern                 unknown      0     -        -      -      -       -        -
-    yarn + width            unknown      0     -        -      -      -       -        -
-    yarn + pattern          unknown      0     -        -      -      -       -        -
-    width + pattern         unknown      0     -        -      -      -       -        -
-    yarn + width + pattern  added up     1   120       40     20    180     180      180
-    A kind seen 5 times gets its own average. Rarer ones are added up where possible.
-    Half of those seen were done within the median, and 8 in 10 within the last column.
-
-    """
-  expect_monday("plan", [logged_at(["08:10", "08:11"])], [], expected)
-}
-
-test "a repeat is within 480 open minutes of the change, and not of another repeat" with scenarios {
-  later: List<(Text, Int)> = [("13:00", 142_000), ("14:00", 142_000), ("17:30", 247_000)]
-  looms = [logged_at(["08:10", "17:10"], later), logged_at(["08:10", "09:00", "17:11"], later)]
-  expected = """
-    Measured: 2
-    Loom  From    To     Change                  Last good cloth   Steady again      Work  Waiting  Trial  Closed  Span
-    T1    Poplin  Keten  yarn + width + pattern  2026-03-02 08:00  2026-03-02 11:00   120       40     20       0   180
-    T2    Poplin  Keten  yarn + width + pattern  2026-03-02 08:00  2026-03-02 11:00   120       40     20       0   180
-
-    Left out: 3
-    Loom  From    To     Logged            Why
-    T2    Poplin  Keten  2026-03-02 09:00  it repeats the change logged before it
-    T1    Poplin  Keten  2026-03-02 17:10  it repeats the change logged before it
-    T2    Poplin  Keten  2026-03-02 17:11  the old style has no steady approved run before it
-
-    """
-  expect_monday("list", looms, [("13:00", "14:00")], expected)
-}
-
-test "a change that's logged after a long trial is left out" with scenarios {
-  on_time = Day {
-    counts: read_every(10m, [
-      ("06:00", 0),
-      ("08:00", 72_000),
-      ("09:40", 72_000),
-      ("10:50", 114_000),
-      ("11:20", 114_000),
-      ("13:00", 174_000),
-    ]),
-    to: "Gabardin",
-    approvals: [("11:20", "Gabardin")],
-    visits: [("08:00", "09:40")],
-  }
-
-  expected = """
-    Measured: 1
-    Loom  From    To        Change   Last good cloth   Steady again      Work  Waiting  Trial  Closed  Span
-    T2    Poplin  Gabardin  pattern  2026-03-02 08:00  2026-03-02 11:20   100       30     70       0   200
-
-    Left out: 1
-    Loom  From    To        Logged            Why
-    T1    Poplin  Gabardin  2026-03-02 11:00  most of the work came before the last good cloth
-
-    """
-  expect_monday("list", [Day { ..on_time, logged: ["11:00"] }, on_time], [], expected)
-}
-
-test "earlier work has to be more, since the last approval, and at a standing loom" with scenarios {
-  tie = Day {
-    counts: read_every(10m, [
-      ("04:00", 0),
-      ("06:00", 72_000),
-      ("06:40", 72_000),
-      ("08:00", 120_000),
-      ("08:40", 120_000),
-      ("08:50", 126_000),
-      ("09:00", 126_000),
-      ("10:30", 180_000),
-    ]),
-    to: "Gabardin",
-    approvals: [("09:00", "Gabardin")],
-    visits: [("06:00", "06:40"), ("08:00", "08:40")],
-  }
-
-  more = Day { ..tie, visits: [("06:00", "06:40"), ("08:00", "08:39")] }
-  approved = Day { ..more, approvals: [("07:00", "Poplin"), ("09:00", "Gabardin")] }
-  running = Day {
-    ..tie,
-    counts: read_every(10m, [
-      ("04:00", 0),
-      ("08:00", 144_000),
-      ("08:40", 144_000),
-      ("08:50", 150_000),
-      ("09:00", 150_000),
-      ("10:30", 204_000),
-    ]),
-    visits: [("06:00", "08:39")],
-  }
-
-  expected = """
-    Measured: 3
-    Loom  From    To        Change   Last good cloth   Steady again      Work  Waiting  Trial  Closed  Span
-    T1    Poplin  Gabardin  pattern  2026-03-02 08:00  2026-03-02 09:00    40       10     10       0    60
-    T3    Poplin  Gabardin  pattern  2026-03-02 08:00  2026-03-02 09:00    39       11     10       0    60
-    T4    Poplin  Gabardin  pattern  2026-03-02 08:00  2026-03-02 09:00    39       11     10       0    60
-
-    Left out: 1
-    Loom  From    To        Logged            Why
-    T2    Poplin  Gabardin  2026-03-02 08:10  most of the work came before the last good cloth
-
-    """
-  expect_monday("list", [tie, more, approved, running], [], expected)
-}
-
-test "earlier work is counted for 240 open minutes" with scenarios {
-  tie = Day {
-    counts: read_every(10m, [
-      ("06:00", 0),
-      ("08:00", 72_000),
-      ("09:40", 72_000),
-      ("12:00", 156_000),
-      ("13:00", 156_000),
-      ("14:00", 192_000),
-      ("14:40", 192_000),
-      ("14:50", 198_000),
-      ("15:00", 198_000),
-      ("16:30", 252_000),
-    ]),
-    to: "Gabardin",
-    logged: ["14:10"],
-    approvals: [("15:00", "Gabardin")],
-    visits: [("08:00", "09:40"), ("14:00", "14:40")],
-  }
-
-  more = Day { ..tie, visits: [("08:00", "09:40"), ("14:00", "14:39")] }
-  expected = """
-    Measured: 1
-    Loom  From    To        Change   Last good cloth   Steady again      Work  Waiting  Trial  Closed  Span
-    T1    Poplin  Gabardin  pattern  2026-03-02 14:00  2026-03-02 15:00    40       10     10       0    60
-
-    Left out: 1
-    Loom  From    To        Logged            Why
-    T2    Poplin  Gabardin  2026-03-02 14:10  most of the work came before the last good cloth
-
-    """
-  expect_monday("list", [tie, more], [("12:00", "13:00")], expected)
-}
-
-test "plan counts earlier work and then repeats, after the other reasons" with scenarios {
-  repaired = Day { ..logged_at(["08:10", "08:11"]), visits: [("05:00", "06:00")] }
-  jumped = logged_at(["08:10"], [("11:10", 900_000), ("12:30", 940_000)])
-  expected = """
-    Measured 0 of 3 style changes.
-    Left out 1: the counter rose faster than the loom can weave.
-    Left out 1: most of the work came before the last good cloth.
-    Left out 1: it repeats the change logged before it.
-
-    """
-  expect_monday("plan", [repaired, jumped], [], expected)
-}
-
-// The loom weaves 9.5 picks a second from 11:20. From 11:25 to 13:54 it's read this many seconds
-// into each minute, or two seconds earlier.
-fn read_around(second: Int) -> Day {
-  var counts = read_every(1m, [
-    ("06:30", 0),
-    ("08:00", 51_300),
-    ("10:00", 51_300),
-    ("10:20", 62_700),
-    ("11:20", 62_700),
-    ("14:00", 153_900),
-  ])
-  for minute in 295..445 {
-    late = if minute % 3 == 0 { second } else { second - 2 }
-    counts[minute] =
-      (clock_of(on_monday(counts[minute].0) + 1s * late), counts[minute].1 + late * 19 / 2)
-  }
-
-  Day {
-    counts,
-    to: "Gabardin",
-    approvals: [("11:20", "Gabardin")],
-    visits: [("08:00", "10:00"), ("11:20", "12:20")],
-  }
-}
-
-test "readings whose seconds wander don't break a run that the crew watches" with scenarios {
-  expected = """
-    Measured: 2
-    Loom  From    To        Change   Last good cloth   Steady again      Work  Waiting  Trial  Closed  Span
-    T1    Poplin  Gabardin  pattern  2026-03-02 08:00  2026-03-02 11:20   120       60     20       0   200
-    T2    Poplin  Gabardin  pattern  2026-03-02 08:00  2026-03-02 11:20   120       60     20       0   200
-
-    Left out: 0
-
-    """
-  expect_monday("list", [read_around(0), read_around(30)], [], expected)
 }
 
 const example = embed "../example/"
@@ -1465,16 +1125,6 @@ test "an idle limit of 0 keeps only the changeovers with no waiting" with scenar
   with_stands(looms, () => {
     expect run_command("list logs --max-idle 0") == CommandResult { stdout: expected }
   })
-}
-
-test "plan counts idle changeovers even after repeats" with scenarios {
-  expected = """
-    Measured 0 of 2 style changes.
-    Left out 1: it repeats the change logged before it.
-    Left out 1: the loom stood idle too long (see --max-idle).
-
-    """
-  expect_monday("--max-idle 39 plan", [logged_at(["08:10", "08:11"])], [], expected)
 }
 
 // The loom waits from 07:00 to 07:30, and from 09:30 to 12:00, when the mill closes for an hour.

@@ -24,13 +24,36 @@ pub type PicksAMinute = Decimal(1)
 // When the counter is read.
 pub type Read =
   | every(minutes: Int)  // from when the loom first weaves until it last does
+  | at(List<Moment>)
 
 const styles = [
   Style { name: "A", yarn: "c", width: 190, pattern: "p", speed: 600 },
   Style { name: "B", yarn: "c", width: 190, pattern: "t", speed: 600 },
   Style { name: "C", yarn: "l", width: 190, pattern: "p", speed: 400 },
   Style { name: "D", yarn: "l", width: 280, pattern: "t", speed: 700 },
+  Style { name: "Poplin", yarn: "pamuk", width: 190, pattern: "bez", speed: 600 },
+  Style { name: "Gabardin", yarn: "pamuk", width: 190, pattern: "dimi", speed: 600 },
+  Style { name: "Keten", yarn: "keten", width: 280, pattern: "dimi", speed: 500 },
 ]
+
+// A changeover from 08:00 to 11:00, with a trial of 20 minutes.
+pub const to_keten = Day {
+  weaving: [("06:00", "08:00", 600), ("10:00", "10:20", 500), ("11:00", "12:30", 500)],
+  read: :every(10),
+  changes: [("08:10", "Poplin", "Keten")],
+  approvals: [("11:00", "Keten")],
+}
+
+// The same day, with its first change logged at each of these times.
+pub fn Day.logged_at(self, times: [Text]) -> Day {
+  (_, from, to) = @changes[0]
+  Day { ..self, changes: times.map(at => (at, from, to)) }
+}
+
+// The same day, with these spells of weaving too.
+pub fn Day.also_weaving(self, spells: [(Text, Text, PicksAMinute)]) -> Day {
+  Day { ..self, weaving: @weaving + spells }
+}
 
 // The looms are T1, T2 and so on, and their logs are in the folder logs/.
 pub fn with_days(looms: [Day], scene: fn()) {
@@ -86,7 +109,9 @@ fn Day.counts(self) -> List<(Moment, Size)> {
 }
 
 fn Read.seconds(self, spells: [Spell]) -> List<Int> {
+  ends = spells.flat_map(spell => [spell.start, spell.end]).sorted()
   match self {
-    :every(minutes) => steps(spells[0].start, spells[spells.size - 1].end, 60 * minutes)
+    :every(minutes) => steps(ends[0], ends[ends.size - 1], 60 * minutes)
+    :at(moments) => moments.map(each => each.seconds())
   }
 }
