@@ -3,18 +3,12 @@ import random { Rng }
 import server/scenarios { CommandResult, read_file, run_command, start_command, write_file }
 import ./cells { format_minute, minute_of, parse_time }
 import ./changeovers { Reason }
+import ./end_to_end/folders { with_one_changeover }
 import ./helpers { Early, between, is_in, one_changeover, period, usual }
 import ./kinds { kind_of }
 import ./made_up { Logs, draw_logs, style }
 import ./periods { Period }
 import ./planner { Planner, cells_in, draw_orders }
-
-fn with_logs(scene: fn()) {
-  scenarios.run(main, autostart: false, () => {
-    for (name, text) in one_changeover { write_file("logs/{name}", text) }
-    scene()
-  })
-}
 
 test "list shows where a changeover's minutes went" with scenarios {
   expected = """
@@ -25,7 +19,7 @@ test "list shows where a changeover's minutes went" with scenarios {
     Left out: 0
 
     """
-  with_logs(() => {
+  with_one_changeover(() => {
     expect run_command("list logs") == CommandResult { stdout: expected }
   })
 }
@@ -57,13 +51,13 @@ test "plan leaves out closed minutes, and invents nothing from one changeover" w
     Half of those seen were done within the median, and 8 in 10 within the last column.
 
     """
-  with_logs(() => {
+  with_one_changeover(() => {
     expect run_command("plan logs") == CommandResult { stdout: expected }
   })
 }
 
 test "plan says what the logs lack" with scenarios {
-  with_logs(() => {
+  with_one_changeover(() => {
     write_file("logs/visits.csv", "loom,start,end")
     expect run_command("plan logs").stdout.contains("1 had no work at all.")
     write_file("logs/approvals.csv", "loom,time,style,result")
@@ -86,7 +80,7 @@ const counters_with_a_stop = """
   """
 
 test "the options change the rules" with scenarios {
-  with_logs(() => {
+  with_one_changeover(() => {
     expect run_command("list logs --steady 61").stdout.contains("the old style has no steady")
     expect run_command("list logs --max-gap 29").stdout.contains("too far apart")
     expect run_command("list logs --steady 0").exit_code == 2
@@ -99,7 +93,7 @@ test "the options change the rules" with scenarios {
 }
 
 test "a mistake in a log exits with 1, and a missing file with 2" with scenarios {
-  with_logs(() => {
+  with_one_changeover(() => {
     write_file("logs/visits.csv", "loom,start\n")
     expect run_command("list logs") == CommandResult {
       exit_code: 1,
@@ -120,7 +114,7 @@ test "a damaged log gives a report or a complaint" (file: u8, position: u16, new
   var damaged = copy text.bytes
   index = Int(position) % damaged.size
   if new_byte is some(byte) { damaged[index] = byte } else { damaged.truncate(index) }
-  with_logs(() => {
+  with_one_changeover(() => {
     write_file("logs/{name}", damaged)
     ran = run_command("list logs")
     expect ran.exit_code == if ran.stderr.is_empty() { 0 } else { 1 }
@@ -140,7 +134,7 @@ test "the largest counts and speeds give a report or a complaint, however close 
   })
 
   styles = ["Poplin", "Dimi"].map(name => "{name},pamuk,190,{name},{extremes[rng.below(3)]}")
-  with_logs(() => {
+  with_one_changeover(() => {
     write_file("logs/counters.csv", "loom,time,picks\n{rows.join("\n")}")
     write_file("logs/styles.csv", "style,yarn,width,pattern,speed\n{styles.join("\n")}")
     ran = run_command("plan logs")
@@ -149,7 +143,7 @@ test "the largest counts and speeds give a report or a complaint, however close 
 }
 
 test "a reader that goes away ends the tool with 141" with scenarios {
-  with_logs(() => {
+  with_one_changeover(() => {
     process = start_command("list logs")
     process.close_output()
     expect process.wait_for_exit(1m) == 141
@@ -345,7 +339,7 @@ test "a visit left open over a closure gives the same answers as one that's sign
     "plan logs --steady 20",
     "list logs --max-idle 60",
   ]
-  with_logs(() => {
+  with_one_changeover(() => {
     answers = [visits, visits.flat_map(visit => signed_off(visit, closed))].map(logged => {
       write_periods(as_rows(logged, from, 10), as_rows(closed, from, 10))
       commands.map(command => run_command(command))
@@ -441,12 +435,6 @@ test "each row of changes.csv is one row of list, which no other loom's logs aff
     expect lines.has("Measured: {measured}") and lines.has("Left out: {left_out}")
     expect run_command("plan logs").stdout.starts_with("Measured {measured} of 12 style changes.")
   })
-}
-
-const monday = "2026-03-02"
-
-fn on_monday(clock: Str) -> Moment {
-  parse_time("{monday} {clock}") else panic("that isn't a time")
 }
 
 const example = embed "../example/"
@@ -659,7 +647,7 @@ test "the efficiency may come before the command, and the start's seconds are dr
 }
 
 test "a missing orders.csv exits with 2, and one with no orders gives no table" with scenarios {
-  with_logs(() => {
+  with_one_changeover(() => {
     expect run_command(from_tuesday) == CommandResult {
       exit_code: 2,
       stderr: "changeovers: \"logs/orders.csv\": no such file or folder\n",
@@ -705,438 +693,5 @@ test "a schedule agrees with a planner who works from the printed plan" (seed: u
     expect lines[0] == model.printed_plan.lines()[0]
     expect lines[1] == "Scheduled {scheduled}: {late} late and {at_risk} at risk."
     expect lines[if rows.is_empty() { 2 } else { 3 }..].map(cells_in) == expected
-  })
-}
-
-// A loom that weaves Poplin from 06:00 until 07:30 on Monday, when its change is logged. Here an
-// hour of 24 or more is on Tuesday.
-data Stand {
-  to: Text = "Gabardin",
-  counts: List<(Text, Int)>,
-  approvals: List<Text>,
-  visits: List<(Text, Text)>,
-}
-
-fn from_monday(clock: Str) -> Text {
-  (some(hours), some(minutes)) =
-    (clock[..2].to_int(), clock[3..].to_int()) else panic("that isn't a time")
-  format_minute(minute_of(on_monday("00:00")) + 60 * hours + minutes)
-}
-
-// The looms are T1, T2 and so on.
-fn with_stands(looms: [Stand], scene: fn()) {
-  poplin: List<(Text, Int)> = [
-    ("06:00", 0),
-    ("06:30", 18_000),
-    ("07:00", 36_000),
-    ("07:30", 54_000),
-  ]
-  scenarios.run(main, autostart: false, () => {
-    write_file("logs/styles.csv", "style,yarn,width,pattern,speed\n")
-    add_rows("styles.csv", "Poplin,pamuk,190,bezayağı,600\nGabardin,pamuk,190,dimi,600")
-    add_rows("styles.csv", "Keten,keten,280,bezayağı,500")
-    write_file("logs/counters.csv", "loom,time,picks\n")
-    write_file("logs/changes.csv", "loom,time,from,to\n")
-    write_file("logs/approvals.csv", "loom,time,style,result\n")
-    write_file("logs/visits.csv", "loom,start,end\n")
-    for index, stand in looms {
-      loom = "T{index + 1}"
-      add_rows("changes.csv", "{loom},{monday} 07:30,Poplin,{stand.to}")
-      for (at, count) in poplin + stand.counts {
-        add_rows("counters.csv", "{loom},{from_monday(at)},{count}")
-      }
-
-      for at in stand.approvals {
-        add_rows("approvals.csv", "{loom},{from_monday(at)},{stand.to},approved")
-      }
-
-      for (start, end) in stand.visits {
-        add_rows("visits.csv", "{loom},{from_monday(start)},{from_monday(end)}")
-      }
-    }
-
-    scene()
-  })
-}
-
-// T3 stands for most of a day. So does T5, whose new style is never approved.
-const five_looms: List<Stand> = [
-  Stand {
-    counts: [
-      ("08:00", 54_000),
-      ("09:00", 54_000),
-      ("09:10", 60_000),
-      ("09:30", 60_000),
-      ("10:00", 78_000),
-      ("10:30", 96_000),
-      ("11:00", 114_000),
-    ],
-    approvals: ["09:30"],
-    visits: [("08:00", "09:00")],
-  },
-  Stand {
-    counts: [
-      ("08:30", 54_000),
-      ("09:50", 54_000),
-      ("10:10", 66_000),
-      ("10:30", 66_000),
-      ("11:00", 84_000),
-      ("11:30", 102_000),
-      ("12:00", 120_000),
-    ],
-    approvals: ["10:30"],
-    visits: [("08:30", "09:50")],
-  },
-  Stand {
-    counts: [
-      ("30:50", 54_000),
-      ("32:00", 54_000),
-      ("32:10", 60_000),
-      ("32:30", 60_000),
-      ("33:00", 78_000),
-      ("33:30", 96_000),
-      ("34:00", 114_000),
-    ],
-    approvals: ["32:30"],
-    visits: [("30:50", "32:00")],
-  },
-  Stand {
-    to: "Keten",
-    counts: [
-      ("08:10", 54_000),
-      ("12:10", 54_000),
-      ("12:30", 64_000),
-      ("12:50", 64_000),
-      ("13:20", 79_000),
-      ("13:50", 94_000),
-      ("14:20", 109_000),
-    ],
-    approvals: ["12:50"],
-    visits: [("08:10", "12:10")],
-  },
-  Stand {
-    counts: [
-      ("22:30", 54_000),
-      ("23:30", 54_000),
-      ("24:00", 72_000),
-      ("24:30", 90_000),
-      ("25:00", 108_000),
-    ],
-    approvals: [],
-    visits: [("22:30", "23:30")],
-  },
-]
-
-test "a changeover in which the loom stood idle too long is left out" with scenarios {
-  expected = """
-    Measured: 3
-    Loom  From    To        Change        Last good cloth   Steady again      Work  Waiting  Trial  Closed  Span
-    T1    Poplin  Gabardin  pattern       2026-03-02 07:30  2026-03-02 09:30    60       50     10       0   120
-    T2    Poplin  Gabardin  pattern       2026-03-02 07:30  2026-03-02 10:30    80       80     20       0   180
-    T4    Poplin  Keten     yarn + width  2026-03-02 07:30  2026-03-02 12:50   240       60     20       0   320
-
-    Left out: 1
-    Loom  From    To        Logged            Why
-    T3    Poplin  Gabardin  2026-03-02 07:30  the loom stood idle too long (see --max-idle)
-
-    """
-  with_stands(five_looms[..4], () => {
-    expect run_command("list logs --max-idle 480") == CommandResult { stdout: expected }
-  })
-}
-
-test "plan counts an idle changeover after the other reasons, and fits the rest" with scenarios {
-  expected = """
-    Measured 3 of 5 style changes.
-    Left out 1: the new style was never approved.
-    Left out 1: the loom stood idle too long (see --max-idle).
-    620 minutes in all: 380 work, 190 waiting, 50 trial and 0 closed.
-
-    Minutes that each change adds
-    Change               Seen  Work  Waiting  Trial  Total   ±
-    base + pattern          2    70       65     15    150  30
-    base + yarn + width     1   240       60     20    320  42
-    Every changeover takes the base. ± is the total's standard error.
-    base + pattern: these logs can't separate them, so they share one cost.
-    base + yarn + width: these logs can't separate them, so they share one cost.
-
-    Minutes to allow while the mill is open
-    Change                  Basis     Seen  Work  Waiting  Trial  Allow  Median  8 in 10
-    style only              unknown      0     -        -      -      -       -        -
-    yarn                    unknown      0     -        -      -      -       -        -
-    width                   unknown      0     -        -      -      -       -        -
-    pattern                 added up     2    70       65     15    150     120      180
-    yarn + width            added up     1   240       60     20    320     320      320
-    yarn + pattern          unknown      0     -        -      -      -       -        -
-    width + pattern         unknown      0     -        -      -      -       -        -
-    yarn + width + pattern  unknown      0     -        -      -      -       -        -
-    A kind seen 5 times gets its own average. Rarer ones are added up where possible.
-    Half of those seen were done within the median, and 8 in 10 within the last column.
-
-    """
-  with_stands(five_looms, () => {
-    expect run_command("plan logs --max-idle 480") == CommandResult { stdout: expected }
-  })
-}
-
-test "a schedule uses the plan without an idle changeover, whose style is still on the loom"
-    with scenarios {
-  expected = """
-    Measured 3 of 4 style changes.
-    Scheduled 3 of 3 orders: 0 late and 1 at risk.
-    Loom  Step  Style     Change   Basis     Steady            Done              Due               Status   Allow
-    T3    1     Gabardin  none     -         2026-03-04 06:00  2026-03-04 07:00  -                 -            0
-    T3    2     Poplin    pattern  added up  2026-03-04 09:30  2026-03-04 11:30  2026-03-04 12:00  on time    150
-    T1    1     Poplin    pattern  added up  2026-03-04 08:30  2026-03-04 09:30  2026-03-04 09:45  at risk    150
-
-    """
-  with_stands(five_looms[..4], () => {
-    write_file("logs/orders.csv", "loom,step,style,picks,due,allow\nT3,1,Gabardin,36000,,\n")
-    add_rows("orders.csv", "T3,2,Poplin,72000,2026-03-04 12:00,")
-    add_rows("orders.csv", "T1,1,Poplin,36000,2026-03-04 09:45,")
-    expect run_command("schedule logs '2026-03-04 06:00' --max-idle 480")
-      == CommandResult { stdout: expected }
-  })
-}
-
-test "an idle limit that isn't a whole number from 0 exits with 2" with scenarios {
-  command = each("plan logs", "list logs", from_tuesday)
-  with_stands(five_looms[..1], () => {
-    ran = run_command("{command} --max-idle {each("8h", "-1", "1.5", "''", "")}")
-    expect ran.exit_code == 2 and ran.stdout.is_empty()
-    expect ran.stderr.lines()[0].contains("max-idle")
-  })
-}
-
-test "a minute over the idle limit is too long, before the crew's work or after it" with scenarios {
-  looms = [
-    Stand {
-      counts: [
-        ("09:30", 54_000),
-        ("10:30", 54_000),
-        ("10:40", 60_000),
-        ("11:00", 60_000),
-        ("11:30", 78_000),
-        ("12:00", 96_000),
-        ("12:30", 114_000),
-      ],
-      approvals: ["11:00"],
-      visits: [("09:30", "10:30")],
-    },
-    Stand {
-      counts: [
-        ("09:31", 54_000),
-        ("10:31", 54_000),
-        ("10:41", 60_000),
-        ("11:01", 60_000),
-        ("11:31", 78_000),
-        ("12:01", 96_000),
-        ("12:31", 114_000),
-      ],
-      approvals: ["11:01"],
-      visits: [("09:31", "10:31")],
-    },
-    Stand {
-      counts: [
-        ("08:30", 54_000),
-        ("08:40", 60_000),
-        ("10:41", 60_000),
-        ("11:11", 78_000),
-        ("11:41", 96_000),
-        ("12:11", 114_000),
-      ],
-      approvals: ["10:41"],
-      visits: [("07:30", "08:30")],
-    },
-    Stand {
-      counts: [
-        ("08:30", 54_000),
-        ("08:40", 60_000),
-        ("09:41", 60_000),
-        ("10:41", 60_000),
-        ("11:11", 78_000),
-        ("11:41", 96_000),
-        ("12:11", 114_000),
-      ],
-      approvals: ["09:41"],
-      visits: [("07:30", "08:30")],
-    },
-  ]
-  expected = """
-    Measured: 1
-    Loom  From    To        Change   Last good cloth   Steady again      Work  Waiting  Trial  Closed  Span
-    T1    Poplin  Gabardin  pattern  2026-03-02 07:30  2026-03-02 11:00    60      140     10       0   210
-
-    Left out: 3
-    Loom  From    To        Logged            Why
-    T2    Poplin  Gabardin  2026-03-02 07:30  the loom stood idle too long (see --max-idle)
-    T3    Poplin  Gabardin  2026-03-02 07:30  the loom stood idle too long (see --max-idle)
-    T4    Poplin  Gabardin  2026-03-02 07:30  the loom stood idle too long (see --max-idle)
-
-    """
-  with_stands(looms, () => {
-    expect run_command("list logs --max-idle 120") == CommandResult { stdout: expected }
-  })
-}
-
-test "idle stretches aren't added together, and work, trial and later stops aren't idle"
-    with scenarios {
-  looms = [
-    Stand {
-      counts: [
-        ("09:10", 54_000),
-        ("09:11", 54_000),
-        ("10:51", 54_000),
-        ("11:50", 54_000),
-        ("12:00", 60_000),
-        ("12:20", 60_000),
-        ("12:50", 78_000),
-        ("13:20", 96_000),
-        ("13:50", 114_000),
-      ],
-      approvals: ["12:20"],
-      visits: [("09:10", "09:11"), ("10:51", "11:50")],
-    },
-    Stand {
-      counts: [
-        ("08:30", 54_000),
-        ("10:10", 54_000),
-        ("10:11", 54_600),
-        ("11:51", 54_600),
-        ("12:21", 72_600),
-        ("12:51", 90_600),
-        ("13:21", 108_600),
-      ],
-      approvals: ["11:51"],
-      visits: [("07:30", "08:30")],
-    },
-    Stand {
-      counts: [
-        ("07:40", 54_000),
-        ("12:40", 54_000),
-        ("13:10", 72_000),
-        ("13:40", 90_000),
-        ("14:10", 108_000),
-        ("14:40", 126_000),
-        ("15:10", 144_000),
-        ("15:40", 162_000),
-        ("16:10", 180_000),
-        ("16:40", 198_000),
-        ("26:40", 198_000),
-        ("27:10", 216_000),
-        ("27:40", 234_000),
-        ("28:10", 252_000),
-      ],
-      approvals: ["15:10"],
-      visits: [("07:40", "12:40")],
-    },
-  ]
-  expected = """
-    Measured: 3
-    Loom  From    To        Change   Last good cloth   Steady again      Work  Waiting  Trial  Closed  Span
-    T1    Poplin  Gabardin  pattern  2026-03-02 07:30  2026-03-02 12:20    60      220     10       0   290
-    T2    Poplin  Gabardin  pattern  2026-03-02 07:30  2026-03-02 11:51    60      200      1       0   261
-    T3    Poplin  Gabardin  pattern  2026-03-02 07:30  2026-03-02 15:10   300       10    150       0   460
-
-    Left out: 0
-
-    """
-  with_stands(looms, () => {
-    expect run_command("list logs --max-idle 120") == CommandResult { stdout: expected }
-  })
-}
-
-test "the change after an idle one is found as if that one had been measured" with scenarios {
-  looms = [
-    Stand {
-      counts: [
-        ("17:30", 54_000),
-        ("18:30", 54_000),
-        ("18:40", 60_000),
-        ("18:50", 60_000),
-        ("20:30", 60_000),
-        ("21:00", 78_000),
-        ("21:30", 96_000),
-        ("22:00", 114_000),
-        ("22:30", 132_000),
-        ("23:00", 132_000),
-        ("23:10", 138_000),
-        ("23:40", 156_000),
-        ("24:10", 174_000),
-        ("24:40", 192_000),
-      ],
-      approvals: ["18:50"],
-      visits: [("17:30", "18:30"), ("18:50", "20:30"), ("22:30", "23:00")],
-    },
-  ]
-  expected = """
-    Measured: 1
-    Loom  From      To      Change   Last good cloth   Steady again      Work  Waiting  Trial  Closed  Span
-    T1    Gabardin  Poplin  pattern  2026-03-02 22:30  2026-03-02 23:10    30        0     10       0    40
-
-    Left out: 1
-    Loom  From    To        Logged            Why
-    T1    Poplin  Gabardin  2026-03-02 07:30  the loom stood idle too long (see --max-idle)
-
-    """
-  with_stands(looms, () => {
-    add_rows("changes.csv", "T1,{monday} 22:30,Gabardin,Poplin")
-    add_rows("approvals.csv", "T1,{monday} 23:10,Poplin,approved")
-    expect run_command("list logs --max-idle 480") == CommandResult { stdout: expected }
-  })
-}
-
-test "an idle limit of 0 keeps only the changeovers with no waiting" with scenarios {
-  looms = [
-    Stand {
-      counts: [
-        ("08:30", 54_000),
-        ("08:40", 60_000),
-        ("09:10", 78_000),
-        ("09:40", 96_000),
-        ("10:10", 114_000),
-      ],
-      approvals: ["08:40"],
-      visits: [("07:30", "08:30")],
-    },
-    Stand {
-      counts: [
-        ("07:31", 54_000),
-        ("08:31", 54_000),
-        ("08:41", 60_000),
-        ("09:11", 78_000),
-        ("09:41", 96_000),
-        ("10:11", 114_000),
-      ],
-      approvals: ["08:41"],
-      visits: [("07:31", "08:31")],
-    },
-  ]
-  expected = """
-    Measured: 1
-    Loom  From    To        Change   Last good cloth   Steady again      Work  Waiting  Trial  Closed  Span
-    T1    Poplin  Gabardin  pattern  2026-03-02 07:30  2026-03-02 08:40    60        0     10       0    70
-
-    Left out: 1
-    Loom  From    To        Logged            Why
-    T2    Poplin  Gabardin  2026-03-02 07:30  the loom stood idle too long (see --max-idle)
-
-    """
-  with_stands(looms, () => {
-    expect run_command("list logs --max-idle 0") == CommandResult { stdout: expected }
-  })
-}
-
-// The loom waits from 07:00 to 07:30, and from 09:30 to 12:00, when the mill closes for an hour.
-test "only open minutes count toward the idle limit, on both sides of a closure" with scenarios {
-  with_logs(() => {
-    expect run_command("list logs --max-idle 90") == run_command("list logs")
-    expect run_command("list logs --max-idle 89").stdout.contains("stood idle too long")
-  })
-}
-
-test "the largest idle limit leaves nothing out" with scenarios {
-  with_stands(five_looms, () => {
-    expect run_command("plan logs --max-idle {Int.max_value()}") == run_command("plan logs")
   })
 }

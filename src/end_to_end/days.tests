@@ -24,6 +24,7 @@ pub type PicksAMinute = Decimal(1)
 // When the counter is read.
 pub type Read =
   | every(minutes: Int)  // from when the loom first weaves until it last does
+  | at_each_event  // at each end of a spell or a visit, at approvals, and half-hourly in spells
   | at(List<Moment>)
 
 const styles = [
@@ -34,6 +35,7 @@ const styles = [
   Style { name: "Poplin", yarn: "pamuk", width: 190, pattern: "bez", speed: 600 },
   Style { name: "Gabardin", yarn: "pamuk", width: 190, pattern: "dimi", speed: 600 },
   Style { name: "Keten", yarn: "keten", width: 280, pattern: "dimi", speed: 500 },
+  Style { name: "Çarşaf", yarn: "keten", width: 280, pattern: "bez", speed: 500 },
 ]
 
 // A changeover from 08:00 to 11:00, with a trial of 20 minutes.
@@ -100,7 +102,7 @@ fn Day.counts(self) -> List<(Moment, Size)> {
     picks_an_hour: 6 * picks.units,
   })
 
-  var seconds = @read.seconds(spells)
+  var seconds = @seconds_read(spells)
   if @unread is some((start, end)) {
     seconds.retain(second => not (moment(start).seconds() < second < moment(end).seconds()))
   }
@@ -108,10 +110,15 @@ fn Day.counts(self) -> List<(Moment, Size)> {
   seconds.map(second => (Moment.from_seconds(second), count_at(second, spells)))
 }
 
-fn Read.seconds(self, spells: [Spell]) -> List<Int> {
+fn Day.seconds_read(self, spells: [Spell]) -> List<Int> {
   ends = spells.flat_map(spell => [spell.start, spell.end]).sorted()
-  match self {
+  match @read {
     :every(minutes) => steps(ends[0], ends[ends.size - 1], 60 * minutes)
+    :at_each_event => {
+      times = @visits.flat_map(((start, end)) => [start, end]) + @approvals.map(each => each.0)
+      half_hours = spells.flat_map(spell => steps(spell.start, spell.end, 30 * 60))
+      Set.of(ends + times.map(time => moment(time).seconds()) + half_hours).keys().sorted()
+    }
     :at(moments) => moments.map(each => each.seconds())
   }
 }

@@ -1,6 +1,7 @@
 // Writes the folder logs/ on a simulated machine, where the real main reads it.
 import server/scenarios { write_file }
 import ../cells { format_minute, start_of }
+import ../helpers { one_changeover }
 import ../made_up { Logs }
 import ../main
 import ../mill { Style }
@@ -57,3 +58,11 @@ pub fn period_cells(ends: (Minute, Minute)) -> Text {
 
 // The scene may write files and run commands.
 pub fn on_a_machine(scene: fn()) { scenarios.run(main.main, autostart: false, scene) }
+
+// These logs are written out as text, for the tests that damage or replace a file.
+pub fn with_one_changeover(scene: fn()) {
+  on_a_machine(() => {
+    for (name, text) in one_changeover { write_file("logs/{name}", text) }
+    scene()
+  })
+}
