@@ -1,8 +1,9 @@
 // Writes the folder logs/ on a simulated machine, where the real main reads it.
+import random { Rng }
 import server/scenarios { write_file }
-import ../cells { format_minute, start_of }
+import ../cells { format_minute, minute_of, start_of }
 import ../helpers { one_changeover }
-import ../made_up { Logs }
+import ../made_up { Logs, style }
 import ../main
 import ../mill { Style }
 import ../periods { Minute }
@@ -31,13 +32,21 @@ pub fn Folder.new(styles: [Style]) -> Folder {
   folder
 }
 
+// The looms are T0, T1 and so on, and have the same closures.
+pub fn Folder.of_drawn(looms: [Logs]) -> Folder {
+  var folder = Folder(["A", "B", "Twill", "Wide"].map(name => style(name)))
+  for number, logs in looms { folder.add_loom("T{number}", logs) }
+  folder.add(:closed, looms[0].closures.map(period_cells))
+  folder
+}
+
 pub fn Folder.add(edit self, log: Log, rows: [Text]) { @rows.get_or_insert(log, []).extend(rows) }
 
 pub fn Folder.add_loom(edit self, loom: Str, logs: Logs) {
   @add_counts(loom, logs.readings.map(each => (start_of(each.at), each.count)))
   @add(:changes, logs.changes.map(((at, from, to)) => "{loom},{format_minute(at)},{from},{to}"))
   for (verdicts, result) in [(logs.approvals, "onay"), (logs.rejections, "ret")] {
-    @add(:approvals, verdicts.map(((at, style)) => "{loom},{format_minute(at)},{style},{result}"))
+    @add(:approvals, verdicts.map(((at, name)) => "{loom},{format_minute(at)},{name},{result}"))
   }
 
   @add(:visits, logs.visits.map(ends => "{loom},{period_cells(ends)}"))
@@ -45,11 +54,23 @@ pub fn Folder.add_loom(edit self, loom: Str, logs: Logs) {
 
 // These readings may have seconds.
 pub fn Folder.add_counts(edit self, loom: Str, counts: [(Moment, Size)]) {
-  @add(:counters, counts.map(((at, count)) => "{loom},{"{at}".trim_suffix("Z")},{count}"))
+  @add(:counters, counts.map(((at, count)) => "{loom},{time_cell(at)},{count}"))
+}
+
+// Shuffles the rows, and repeats some of them in lower case. A loom is shown as it's first spelled.
+pub fn Folder.scramble(edit self, edit rng: Rng) {
+  for _, edit rows in @rows {
+    rng.shuffle(edit rows)
+    rows.append(rows.filter(_ => rng.below(4) == 0).map(row => row.lower_ascii()))
+  }
 }
 
 pub fn Folder.write(self) {
   for log, rows in @rows { log.write(rows) }
+}
+
+fn time_cell(at: Moment) -> Text {
+  if at == at.round_down(1m) { format_minute(minute_of(at)) } else { "{at}".trim_suffix("Z") }
 }
 
 pub fn period_cells(ends: (Minute, Minute)) -> Text {
