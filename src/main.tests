@@ -1,10 +1,11 @@
-// The command line, the exit codes and damaged logs. These tests run the real main on a simulated
-// machine, as those in end_to_end/ do for each other subject.
+// The command line, the exit codes and how the logs are written. These tests run the real main on
+// a simulated machine, as those in end_to_end/ do for each other subject.
 import random
-import server/scenarios { CommandResult, run_command, start_command, write_file }
+import server/scenarios { CommandResult, remove_file, run_command, start_command, write_file }
 import ./end_to_end/days { Day, moment, to_keten, with_days }
-import ./end_to_end/folders { with_one_changeover }
+import ./end_to_end/folders { Log, on_a_machine, with_one_changeover }
 import ./helpers { one_changeover }
+import ./spells { count_at, spells_of, steps }
 
 test "the options change the rules" with scenarios {
   with_one_changeover(() => {
@@ -38,6 +39,66 @@ test "a mistake in a log exits with 1, and a missing file with 2" with scenarios
       exit_code: 2,
       stderr: "changeovers: \"x/styles.csv\": no such file or folder\n",
     }
+  })
+}
+
+test "plan refuses readings that contradict each other, and list needs visits.csv" with scenarios {
+  with_days([to_keten], () => {
+    remove_file("logs/visits.csv")
+    expect run_command("list logs") == CommandResult {
+      exit_code: 2,
+      stderr: "changeovers: \"logs/visits.csv\": no such file or folder\n",
+    }
+
+    Log.visits.write([])
+    Log.counters.write(["T1,2026-03-02 07:00,36000", "T1,2026-03-02 07:00,36001"])
+    expect run_command("plan logs") == CommandResult {
+      exit_code: 1,
+      stderr: "changeovers: counters.csv, line 3: line 2 says otherwise for this loom and time\n",
+    }
+  })
+}
+
+test "logs may be written as a Turkish spreadsheet writes them" with scenarios {
+  // The newest reading comes first, and the counter is reset at 09:00.
+  old_style = spells_of([(6 * 60, 8 * 60)], 60 * 600)
+  new_style = spells_of([(10 * 60, 10 * 60 + 20), (11 * 60 + 10, 13 * 60)], 60 * 500)
+  counters = steps(6 * 60, 13 * 60, 10).reversed().map(at => {
+    count = count_at(60 * at, if at < 9 * 60 { old_style } else { new_style })
+    "2.03.2026 {at / 60}:{(at % 60).zero_pad(2)};1;T1;{count}\n"
+  })
+
+  styles = """
+    style;yarn;width;pattern;speed
+    İnce;yün;190,5;dimi;600
+    Kalın;YÜN;190.50;saten;500
+    """
+  approvals = """
+    loom;time;style;result
+    T1;02.03.2026 11:10;KALIN;ONAY
+    t1;02.03.2026 10:30;Kalın;ret
+    """
+  visits = """
+    loom;start;end
+    T1;2.03.2026 8:20;2.03.2026 9:30
+    T1;2.03.2026 9:00;2.03.2026 9:50
+    T1;2.03.2026 10:40;2.03.2026 11:00
+    """
+  expected = """
+    Measured: 1
+    Loom  From  To     Change   Last good cloth   Steady again      Work  Waiting  Trial  Closed  Span
+    T1    İnce  Kalın  pattern  2026-03-02 08:00  2026-03-02 11:10   110       60     20       0   190
+
+    Left out: 0
+
+    """
+  on_a_machine(() => {
+    write_file("logs/styles.csv", styles)
+    write_file("logs/counters.csv", "time;vardiya;loom;picks\n" + counters.join(""))
+    write_file("logs/changes.csv", "loom;time;from;to\nT1;02.03.2026 08:10;INCE;kalin")
+    write_file("logs/approvals.csv", approvals)
+    write_file("logs/visits.csv", visits)
+    expect run_command("list logs") == CommandResult { stdout: expected }
   })
 }
 

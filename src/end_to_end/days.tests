@@ -32,6 +32,9 @@ const styles = [
   Style { name: "B", yarn: "c", width: 190, pattern: "t", speed: 600 },
   Style { name: "C", yarn: "l", width: 190, pattern: "p", speed: 400 },
   Style { name: "D", yarn: "l", width: 280, pattern: "t", speed: 700 },
+  Style { name: "A2", yarn: "c", width: 190, pattern: "p", speed: 600 },
+  Style { name: "Y", yarn: "l", width: 190, pattern: "p", speed: 600 },
+  Style { name: "YW", yarn: "l", width: 280, pattern: "p", speed: 600 },
   Style { name: "Poplin", yarn: "pamuk", width: 190, pattern: "bez", speed: 600 },
   Style { name: "Gabardin", yarn: "pamuk", width: 190, pattern: "dimi", speed: 600 },
   Style { name: "Keten", yarn: "keten", width: 280, pattern: "dimi", speed: 500 },

@@ -75,3 +75,33 @@ test "a brief stop of a loom below its speed ends no run, unless the crew attend
     expect run_command("list logs") == CommandResult { stdout: expected }
   })
 }
+
+test "stops in neighboring pairs add up, and half-hourly readings make a call an adjustment"
+    with scenarios {
+  day = Day { weaving: [("06:00", "08:00", 600), ("10:00", "10:30", 600)] }
+  called_at = Day {
+    weaving: [("06:00", "08:00", 492), ("10:00", "13:00", 492)],
+    visits: [("08:00", "10:00"), ("10:50", "10:51")],
+  }
+
+  looms = [
+    day.also_weaving([("10:33", "10:35", 600), ("10:38", "13:00", 600)]),
+    day.also_weaving([("10:33", "10:40", 600), ("10:43", "13:00", 600)]),
+    Day { ..called_at, read: :every(30) },
+    Day { ..called_at, read: :every(15) },
+  ]
+  expected = """
+    Measured: 4
+    Loom  From  To  Change   Last good cloth   Steady again      Work  Waiting  Trial  Closed  Span
+    T1    A     B   pattern  2026-03-02 08:00  2026-03-02 10:40   120        6     34       0   160
+    T2    A     B   pattern  2026-03-02 08:00  2026-03-02 10:00   120        0      0       0   120
+    T3    A     B   pattern  2026-03-02 08:00  2026-03-02 11:00   120       10     50       0   180
+    T4    A     B   pattern  2026-03-02 08:00  2026-03-02 10:00   120        0      0       0   120
+
+    Left out: 0
+
+    """
+  with_days(looms, () => {
+    expect run_command("list logs") == CommandResult { stdout: expected }
+  })
+}

@@ -6,6 +6,7 @@ import ../changeovers { Reason }
 import ../helpers { usual }
 import ../kinds { kind_of }
 import ../made_up { Logs, draw_logs }
+import ./days { Day, with_days }
 import ./folders { Folder, on_a_machine, with_one_changeover }
 
 test "list shows where a changeover's minutes went" with scenarios {
@@ -50,6 +51,54 @@ test "plan leaves out closed minutes, and invents nothing from one changeover" w
 
     """
   with_one_changeover(() => {
+    expect run_command("plan logs") == CommandResult { stdout: expected }
+  })
+}
+
+// A stops at 08:00, and the crew is there until the new style starts.
+fn changed_to(style: Text, start: Text) -> Day {
+  Day {
+    weaving: [("06:30", "08:00", 600), (start, "13:00", 600)],
+    read: :every(10),
+    changes: [("08:00", "A", style)],
+    approvals: [(start, style)],
+    visits: [("08:00", start)],
+  }
+}
+
+test "plan averages a kind that was seen 5 times, and adds up the others" with scenarios {
+  looms = [Day { ..changed_to("A2", "08:30"), visits: [] }]
+    + ["09:40", "09:50", "10:00", "10:10", "11:10"].map(start => changed_to("Y", start))
+    + [changed_to("YW", "11:40")]
+  expected = """
+    Measured 7 of 7 style changes.
+    900 minutes in all: 870 work, 30 waiting, 0 trial and 0 closed.
+    1 had no work at all. Are crew visits missing?
+
+    Minutes that each change adds
+    Change  Seen  Work  Waiting  Trial  Total   ±
+    base       7     0       30      0     30  35
+    yarn       6   130      -30      0    100  39
+    width      1    90        0      0     90  39
+    Every changeover takes the base. ± is the total's standard error.
+    width: only seen on top of yarn, so it may cost more alone.
+    pattern: no change of it was measured, so its cost is unknown.
+
+    Minutes to allow while the mill is open
+    Change                  Basis     Seen  Work  Waiting  Trial  Allow  Median  8 in 10
+    style only              added up     1     0       30      0     30      30       30
+    yarn                    average      5   130        0      0    130     120      130
+    width                   added up     0    90       30      0    120       -        -
+    pattern                 unknown      0     -        -      -      -       -        -
+    yarn + width            added up     1   220        0      0    220     220      220
+    yarn + pattern          unknown      0     -        -      -      -       -        -
+    width + pattern         unknown      0     -        -      -      -       -        -
+    yarn + width + pattern  unknown      0     -        -      -      -       -        -
+    A kind seen 5 times gets its own average. Rarer ones are added up where possible.
+    Half of those seen were done within the median, and 8 in 10 within the last column.
+
+    """
+  with_days(looms, () => {
     expect run_command("plan logs") == CommandResult { stdout: expected }
   })
 }

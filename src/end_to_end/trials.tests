@@ -21,3 +21,46 @@ test "inching isn't trial, but half a minute's picks between two readings are" w
     expect run_command("list logs") == CommandResult { stdout: expected }
   })
 }
+
+test "a run of --steady minutes ends a changeover, and a shorter one is a trial" with scenarios {
+  looms = ["11:20", "11:30"].map(stop => Day {
+    weaving: [("06:00", "08:00", 600), ("10:00", stop, 600), ("12:00", "14:00", 600)],
+    read: :every(10),
+    visits: [("08:00", "10:00"), ("11:30", "12:00")],
+  })
+
+  expected = """
+    Measured: 2
+    Loom  From  To  Change   Last good cloth   Steady again      Work  Waiting  Trial  Closed  Span
+    T1    A     B   pattern  2026-03-02 08:00  2026-03-02 12:00   150       10     80       0   240
+    T2    A     B   pattern  2026-03-02 08:00  2026-03-02 10:00   120        0      0       0   120
+
+    Left out: 0
+
+    """
+  with_days(looms, () => {
+    expect run_command("list logs --steady 90") == CommandResult { stdout: expected }
+  })
+}
+
+test "the cloth after a repair in an order's last hour is a trial, unless it's approved"
+    with scenarios {
+  repaired = Day {
+    weaving: [("05:00", "07:00", 600), ("07:05", "08:00", 600), ("10:00", "12:00", 600)],
+    visits: [("07:00", "07:05"), ("08:00", "10:00")],
+  }
+
+  approved = Day { ..repaired, approvals: [("07:30", "A"), ("10:00", "B")] }
+  expected = """
+    Measured: 2
+    Loom  From  To  Change   Last good cloth   Steady again      Work  Waiting  Trial  Closed  Span
+    T1    A     B   pattern  2026-03-02 07:00  2026-03-02 10:00   125        0     55       0   180
+    T2    A     B   pattern  2026-03-02 08:00  2026-03-02 10:00   120        0      0       0   120
+
+    Left out: 0
+
+    """
+  with_days([repaired, approved], () => {
+    expect run_command("list logs") == CommandResult { stdout: expected }
+  })
+}
