@@ -430,6 +430,26 @@ test "every other reason comes before earlier work" {
   expect Story { ..story, length: 359 }.spans() == "not_steady"
 }
 
+// Each story adds one fault to the one before it.
+test "a jump wins over a gap, then the next change, a gap over the setup and earlier work" {
+  var story = Story {
+    weaving: [(20, 150), (200, 240), (300, 1000)],
+    changes: [(150, "A", "B"), (380, "B", "Twill")],
+    approvals: [(200, "B"), (290, "Twill")],
+    visits: [(0, 20), (50, 51)],
+  }
+
+  expect story.spans().starts_with("earlier_work ")
+  story.unread.push((30, 70))
+  expect story.spans().starts_with("counter_gap ")
+  story.approvals.push((330, "Twill"))
+  expect story.spans().starts_with("not_steady ")
+  story.unread.push((205, 240))
+  expect story.spans().starts_with("counter_gap ")
+  story.jump_at = 250
+  expect story.spans().starts_with("counter_jump ")
+}
+
 test "a change that's already left out keeps its reason, however long the loom stood" {
   story = Story { ..simple, weaving: [(20, 100), (300, 1000)], visits: [(0, 20)] }
   expect leave_out_idle(rebuild(story.mill(), usual), 0)[0].outcome == :left_out(:earlier_work)
