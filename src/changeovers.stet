@@ -138,8 +138,6 @@ spec fn Changeover.is_over_by(self, minute: Int) -> Bool {
 }
 
 pub fn rebuild(mill: Mill, rules: Rules) -> List<Changeover> {
-  claim result.size == mill.looms.sum(loom => loom.changes.size)
-
   // Each change comes out once, under its own loom's name.
   claim result.map(changeover => (changeover.loom, changeover.change))
     == mill.looms.flat_map(loom => loom.changes.map(change => (loom.name, change)))
@@ -199,7 +197,6 @@ pub fn leave_out_idle(changeovers: [Changeover], max_idle: IdleLimit?) -> List<C
 }
 
 fn rebuild_loom(loom: Loom, closures: Timeline, rules: Rules) -> List<Changeover> {
-  claim result.map(changeover => changeover.change) == loom.changes
   claim result.map(changeover => (changeover.loom, changeover.change))
     == loom.changes.map(change => (loom.name, change))
 
