@@ -11,6 +11,9 @@ pub type IdleLimit = Int where it >= 0
 // These are in minutes.
 pub data Rules { steady: Length, max_stop: Size, max_gap: Length }
 
+// All that one loom's changeovers are found from.
+data Evidence { loom: read Loom, closures: read Timeline, rules: Rules }
+
 // For how many open minutes the same change, logged again, is a repeat.
 const repeat_minutes = 480
 
@@ -80,7 +83,8 @@ spec fn Measured.ends_in_time(
 ) -> Bool {
   every j, next in loom.changes {
     if is_next_change(j, change, loom.changes, reasons_to_pass_over(loom.changes, closures)) {
-      @steady_run.end() <= time_of_change(loom, next, @minutes.span.end, closures, rules)
+      @steady_run.end()
+        <= Evidence { loom, closures, rules }.time_of_change(next, @minutes.span.end)
     }
   }
 }
@@ -208,6 +212,7 @@ fn rebuild_loom(loom: Loom, closures: Timeline, rules: Rules) -> List<Changeover
     every i in 0..j { loom.changes[i].at < loom.changes[j].at }
   }
 
+  evidence = Evidence { loom, closures, rules }
   passed_over = reasons_to_pass_over(loom.changes, closures)
 
   // Each search begins where the last changeover ended, so no two of them share a minute. What the
@@ -228,25 +233,20 @@ fn rebuild_loom(loom: Loom, closures: Timeline, rules: Rules) -> List<Changeover
     }
 
     next = passed_over[at + 1..].find(none).map(skipped => loom.changes[at + 1 + skipped])
-    change_time = time_of_change(loom, change, since, closures, rules)
-    window = Period { start: since, end: deadline(loom, next, change_time, closures, rules) }
+    change_time = evidence.time_of_change(change, since)
+    window = Period { start: since, end: evidence.deadline(next, change_time) }
     outcome = {
       made = Change { ..change, at: change_time }
-      start =
-        last_good_cloth(loom, made, window, approved_style == change.old_style, closures, rules)
-      measured = measure(loom, change, Period { start, end: window.end }, closures, rules)
+      start = evidence.last_good_cloth(made, window, approved_style == change.old_style)
+      measured = evidence.measure(change, Period { start, end: window.end })
 
       // Once this changeover is measured, the next change goes by the approvals since its end.
       ending = measured.minutes.span.end
-      if measured.steady_run.end() > deadline(loom, next, ending, closures, rules) {
-        fail Reason.not_steady
-      }
+      if measured.steady_run.end() > evidence.deadline(next, ending) { fail Reason.not_steady }
 
-      recent = look_back(loom, made, Period { start: since, end: start }, closures)
-      if may_hide_setup(loom, made, recent, closures, rules) { fail Reason.counter_gap }
-      if earlier_work(loom, made, recent, closures) > measured.minutes.work {
-        fail Reason.earlier_work
-      }
+      recent = evidence.look_back(made, Period { start: since, end: start })
+      if evidence.may_hide_setup(made, recent) { fail Reason.counter_gap }
+      if evidence.earlier_work(made, recent) > measured.minutes.work { fail Reason.earlier_work }
 
       Outcome.measured(measured)
     } catch reason {
@@ -307,24 +307,16 @@ fn repeats(change: Change, previous: Change, closures: Timeline) -> Bool {
 }
 
 // When the old style's good cloth ended. `was_approved` is how it stood as the window began.
-fn last_good_cloth(
-  loom: Loom,
-  change: Change,
-  window: Period,
-  was_approved: Bool,
-  closures: Timeline,
-  rules: Rules,
-) -> Minute {
+fn Evidence.last_good_cloth(self, change: Change, window: Period, was_approved: Bool) -> Minute {
   claim if succeeds { window.start <= result }
 
-  if loom.counter.is_empty() { fail Reason.no_readings }
+  if @loom.counter.is_empty() { fail Reason.no_readings }
 
   speed = change.old_style.speed
-  var verdicts = loom.verdicts_on(change.old_style)
+  var verdicts = @loom.verdicts_on(change.old_style)
   if was_approved { verdicts.approvals.push(window.start) }
-  good_runs = runs_during(loom, verdicts.good_time(window), speed, closures, rules)
-    .filter(run => run.start() < change.at)
-  last_steady = good_runs.find_last_where(run => run.is_steady_by(rules.steady, change.at))
+  good_runs = @runs_during(verdicts.good_time(window), speed).filter(run => run.start() < change.at)
+  last_steady = good_runs.find_last_where(run => run.is_steady_by(@rules.steady, change.at))
     else fail Reason.no_old_cloth
 
   // Short runs after that are the end of the old order, until the setup crew comes. From then on
@@ -333,23 +325,22 @@ fn last_good_cloth(
   var end = good_runs[last_steady].end()
   for run in good_runs[last_steady + 1..] {
     between = Period { start: end, end: run.start() }
-    stop = loom.counter.stop_between(between, speed, closures).period
+    stop = @loom.counter.stop_between(between, speed, @closures).period
     unchecked = Period { ..stop, start: approval.clamp(stop.start, stop.end) }
-    if not loom.crew.inside(unchecked).is_empty() { break }
+    if not @loom.crew.inside(unchecked).is_empty() { break }
     end = run.end()
   }
 
   // Either of these would give a span that has little to do with the change. A verdict on the new
   // style from before the old one was last approved is about an earlier order.
   old_seen = verdicts.last_approval_in(Period { start: window.start, end }) else window.start
-  if loom.verdicts_on(change.new_style).has_any_in(Period { start: old_seen, end }) {
+  if @loom.verdicts_on(change.new_style).has_any_in(Period { start: old_seen, end }) {
     fail Reason.no_stop
   }
 
   if end < change.at {
-    later =
-      runs_during(loom, Timeline([Period { start: end, end: change.at }]), speed, closures, rules)
-    if later.any(run => run.until_steady(rules.steady) is not none) { fail Reason.ran_rejected }
+    later = @runs_during(Timeline([Period { start: end, end: change.at }]), speed)
+    if later.any(run => run.until_steady(@rules.steady) is not none) { fail Reason.ran_rejected }
   }
 
   end
@@ -358,81 +349,63 @@ fn last_good_cloth(
 // The last part of the old order, which ends with its last good cloth. If that cloth was really a
 // long trial, the change's own setup is in here. An approval shows that the old style was still on
 // the loom.
-fn look_back(loom: Loom, change: Change, order: Period, closures: Timeline) -> Period {
+fn Evidence.look_back(self, change: Change, order: Period) -> Period {
   until = max(order.end, change.at)
-  approval = loom.verdicts_on(change.old_style).last_approval_in(Period { ..order, end: until })
+  approval = @loom.verdicts_on(change.old_style).last_approval_in(Period { ..order, end: until })
   unchecked = Period { ..order, start: min(approval else order.start, order.end) }
-  closures.last_minutes_outside(unchecked, look_back_minutes)
+  @closures.last_minutes_outside(unchecked, look_back_minutes)
 }
 
 // Whether the crew came during a gap in the readings that's late enough to hold the setup. The
 // cloth after such a gap may be a trial, though the old style's run seems unbroken.
-fn may_hide_setup(
-  loom: Loom,
-  change: Change,
-  recent: Period,
-  closures: Timeline,
-  rules: Rules,
-) -> Bool {
+fn Evidence.may_hide_setup(self, change: Change, recent: Period) -> Bool {
   late_enough = Period { ..recent, start: min(recent.start, change.at) }
-  gaps = loom.counter.gaps(late_enough, change.old_style.speed, closures, rules.max_gap)
-  gaps.any(gap => not loom.crew.inside(gap).is_empty())
+  gaps = @loom.counter.gaps(late_enough, change.old_style.speed, @closures, @rules.max_gap)
+  gaps.any(gap => not @loom.crew.inside(gap).is_empty())
 }
 
-fn earlier_work(loom: Loom, change: Change, recent: Period, closures: Timeline) -> Int {
-  running = loom.counter.running(recent, change.old_style.speed, change.top_speed(), closures)
-  Breakdown(recent, running, loom.crew, closures).work
+fn Evidence.earlier_work(self, change: Change, recent: Period) -> Int {
+  running = @loom.counter.running(recent, change.old_style.speed, change.top_speed(), @closures)
+  Breakdown(recent, running, @loom.crew, @closures).work
 }
 
 // When the loom's next change counts as logged. Any later cloth may be that change's.
-fn deadline(loom: Loom, next: Change?, since: Minute, closures: Timeline, rules: Rules) -> Minute {
+fn Evidence.deadline(self, next: Change?, since: Minute) -> Minute {
   change = next else return all_time.end
-  time_of_change(loom, change, since, closures, rules)
+  @time_of_change(change, since)
 }
 
 // A change that was logged after the new style's approval was made by then, so later cloth isn't
 // the old style's. If a steady run came in between, the two may have nothing to do with each other.
-fn time_of_change(
-  loom: Loom,
-  change: Change,
-  since: Minute,
-  closures: Timeline,
-  rules: Rules,
-) -> Minute {
+fn Evidence.time_of_change(self, change: Change, since: Minute) -> Minute {
   claim since <= result <= change.at
 
-  approval = standing_approval(loom, change, since) else return change.at
+  approval = @standing_approval(change, since) else return change.at
   between = Period { start: approval, end: change.at }
-  steady_run = first_steady_run(loom, between, change.new_style.speed, closures, rules)
+  steady_run = @first_steady_run(between, change.new_style.speed)
   if steady_run is none { approval } else { change.at }
 }
 
 // Since when the new style had stood approved, as the change was logged.
-fn standing_approval(loom: Loom, change: Change, since: Minute) -> Minute? {
+fn Evidence.standing_approval(self, change: Change, since: Minute) -> Minute? {
   claim since <= (result else change.at) <= change.at
 
   earlier = Period { start: since, end: change.at }
-  old_seen = loom.verdicts_on(change.old_style).last_approval_in(earlier) else since
-  good_time = loom.verdicts_on(change.new_style).good_time(Period { ..earlier, start: old_seen })
+  old_seen = @loom.verdicts_on(change.old_style).last_approval_in(earlier) else since
+  good_time = @loom.verdicts_on(change.new_style).good_time(Period { ..earlier, start: old_seen })
   latest = try good_time.periods.last_where(period => period.has(change.at - 1))
   prove good_time.has(latest.start)
   latest.start
 }
 
 // Measures a changeover that starts with the window, and has to be over within it.
-fn measure(
-  loom: Loom,
-  change: Change,
-  window: Period,
-  closures: Timeline,
-  rules: Rules,
-) -> Measured {
+fn Evidence.measure(self, change: Change, window: Period) -> Measured {
   claim if succeeds {
-    result.ends_steady(loom, change, closures, rules) and result.ends_approved(loom, change)
+    result.ends_steady(@loom, change, @closures, @rules) and result.ends_approved(@loom, change)
   }
 
   claim if succeeds {
-    result.has_own_minutes(loom, change, closures) and result.spares_closed_time(loom, closures)
+    result.has_own_minutes(@loom, change, @closures) and result.spares_closed_time(@loom, @closures)
   }
 
   claim if succeeds {
@@ -440,44 +413,38 @@ fn measure(
   }
 
   speed = change.new_style.speed
-  good_time = loom.verdicts_on(change.new_style).good_time(window)
+  good_time = @loom.verdicts_on(change.new_style).good_time(window)
   if good_time.periods.is_empty() { fail Reason.not_approved }
 
   // A rejection ends a run, however soon it's lifted, so each approved period is searched alone.
   for period in good_time.periods {
-    steady_run = first_steady_run(loom, period, speed, closures, rules) else continue
-    check_counter(loom, change, window.start, steady_run, closures, rules)
+    steady_run = @first_steady_run(period, speed) else continue
+    @check_counter(change, window.start, steady_run)
     span = Period { start: window.start, end: steady_run.start() }
-    running = loom.counter.running(span, speed, change.top_speed(), closures)
-    return Measured { minutes: Breakdown(span, running, loom.crew, closures), steady_run }
+    running = @loom.counter.running(span, speed, change.top_speed(), @closures)
+    return Measured { minutes: Breakdown(span, running, @loom.crew, @closures), steady_run }
   }
 
   fail Reason.not_steady
 }
 
-fn first_steady_run(
-  loom: Loom,
-  period: Period,
-  speed: Speed,
-  closures: Timeline,
-  rules: Rules,
-) -> Run? {
+fn Evidence.first_steady_run(self, period: Period, speed: Speed) -> Run? {
   claim if result is some(run) {
-    is_steady(run, loom, speed, closures, rules)
+    is_steady(run, @loom, speed, @closures, @rules)
       and period.start <= run.start() < run.end() <= period.end
   }
 
-  stretches = loom.counter.stretches_where(period, speed, closures, between_readings => {
-    not runs.hides_adjustment(between_readings, loom.crew, rules.max_stop)
+  stretches = @loom.counter.stretches_where(period, speed, @closures, between_readings => {
+    not runs.hides_adjustment(between_readings, @loom.crew, @rules.max_stop)
   })
 
-  for run in runs.split(stretches, loom.counter, speed, loom.crew, closures, rules.max_stop) {
-    part = run.until_steady(rules.steady) else continue
-    proof runs.cloth_is_between_ends(part, loom.crew, closures, rules.max_stop)
+  for run in runs.split(stretches, @loom.counter, speed, @loom.crew, @closures, @rules.max_stop) {
+    part = run.until_steady(@rules.steady) else continue
+    proof runs.cloth_is_between_ends(part, @loom.crew, @closures, @rules.max_stop)
     spec whole = Period { start: part.start(), end: part.end() }
     prove cloth_in(part.stretches, whole) <= cloth_in(run.stretches, whole)
-    prove cloth_in(stretches, whole) >= rules.steady * 100
-    prove loom.counter.picks_around(part.start(), part.end()) >= rules.steady * speed
+    prove cloth_in(stretches, whole) >= @rules.steady * 100
+    prove @loom.counter.picks_around(part.start(), part.end()) >= @rules.steady * speed
     prove every stretch in part.stretches { stretches.has(stretch) }
     return part
   }
@@ -486,21 +453,14 @@ fn first_steady_run(
 }
 
 // Fails unless the counter can be relied on, from the last good minute until the loom was steady.
-fn check_counter(
-  loom: Loom,
-  change: Change,
-  start: Minute,
-  steady_run: Run,
-  closures: Timeline,
-  rules: Rules,
-) {
+fn Evidence.check_counter(self, change: Change, start: Minute, steady_run: Run) {
   whole = Period { start: start - 1, end: steady_run.end() }
-  if loom.counter.has_jump(whole, change.top_speed()) { fail Reason.counter_jump }
+  if @loom.counter.has_jump(whole, change.top_speed()) { fail Reason.counter_jump }
 
   // An approval shows that the new style is on the loom, so the old one's speed excuses no more.
-  if loom.verdicts_on(change.new_style).first_approval_in(Period { ..whole, start }) is some(at) {
+  if @loom.verdicts_on(change.new_style).first_approval_in(Period { ..whole, start }) is some(at) {
     since_approval = Period { ..whole, start: at }
-    if loom.counter.has_jump_beginning_in(since_approval, change.new_style.speed) {
+    if @loom.counter.has_jump_beginning_in(since_approval, change.new_style.speed) {
       fail Reason.counter_jump
     }
   }
@@ -513,25 +473,19 @@ fn check_counter(
     (Period { ..whole, start: steady_run.start() }, change.new_style.speed),
   ]
   for (period, speed) in parts {
-    gaps = loom.counter.gaps(period, speed, closures, rules.max_gap)
+    gaps = @loom.counter.gaps(period, speed, @closures, @rules.max_gap)
     if not gaps.is_empty() { fail Reason.counter_gap }
   }
 }
 
 // No run reaches from one of the periods into the next.
-fn runs_during(
-  loom: Loom,
-  time: Timeline,
-  speed: Speed,
-  closures: Timeline,
-  rules: Rules,
-) -> List<Run> {
+fn Evidence.runs_during(self, time: Timeline, speed: Speed) -> List<Run> {
   claim every run in result {
     every stretch in run.stretches { time.has(stretch.period.start) }
   }
 
   time.periods.flat_map(period => {
-    stretches = loom.counter.stretches(period, speed, closures)
-    runs.split(stretches, loom.counter, speed, loom.crew, closures, rules.max_stop)
+    stretches = @loom.counter.stretches(period, speed, @closures)
+    runs.split(stretches, @loom.counter, speed, @loom.crew, @closures, @rules.max_stop)
   })
 }
