@@ -1,7 +1,7 @@
 // Rebuilds each changeover, from the last good cloth to steady good cloth again.
 import ./breakdown { Breakdown }
 import ./counters { Speed, cloth_in }
-import ./mill { Change, Loom, Mill }
+import ./mill { Change, Loom, Mill, Style }
 import ./periods { Minute, Period, Timeline, all_time }
 import ./runs { Run }
 
@@ -13,6 +13,15 @@ pub data Rules { steady: Length, max_stop: Size, max_gap: Length }
 
 // All that one loom's changeovers are found from.
 data Evidence { loom: read Loom, closures: read Timeline, rules: Rules }
+
+// Where one change's changeover is looked for.
+data Search {
+  change: read Change,
+  counts_as_logged: Minute,  // `change.at`, or an earlier time by which the change had been made
+  window: Period,            // from the end of the last changeover until the next change
+  was_approved: Bool,        // whether the old style stood approved as the window began
+  next: Change?,
+}
 
 // For how many open minutes the same change, logged again, is a repeat.
 const repeat_minutes = 480
@@ -84,7 +93,7 @@ spec fn Measured.ends_in_time(
   every j, next in loom.changes {
     if is_next_change(j, change, loom.changes, reasons_to_pass_over(loom.changes, closures)) {
       @steady_run.end()
-        <= Evidence { loom, closures, rules }.time_of_change(next, @minutes.span.end)
+        <= Evidence { loom, closures, rules }.counts_as_logged(next, @minutes.span.end)
     }
   }
 }
@@ -233,29 +242,11 @@ fn rebuild_loom(loom: Loom, closures: Timeline, rules: Rules) -> List<Changeover
     }
 
     next = passed_over[at + 1..].find(none).map(skipped => loom.changes[at + 1 + skipped])
-    change_time = evidence.time_of_change(change, since)
-    window = Period { start: since, end: evidence.deadline(next, change_time) }
-    outcome = {
-      made = Change { ..change, at: change_time }
-      start = evidence.last_good_cloth(made, window, approved_style == change.old_style)
-      measured = evidence.measure(change, Period { start, end: window.end })
-
-      // Once this changeover is measured, the next change goes by the approvals since its end.
-      ending = measured.minutes.span.end
-      if measured.steady_run.end() > evidence.deadline(next, ending) { fail Reason.not_steady }
-
-      recent = evidence.look_back(made, Period { start: since, end: start })
-      if evidence.may_hide_setup(made, recent) { fail Reason.counter_gap }
-      if evidence.earlier_work(made, recent) > measured.minutes.work { fail Reason.earlier_work }
-
-      Outcome.measured(measured)
-    } catch reason {
-      Outcome.left_out(reason)
-    }
-
+    search = evidence.search_for(change, next, since, approved_style == change.old_style)
+    outcome = Outcome.measured(evidence.measure(search)) catch reason { Outcome.left_out(reason) }
     match outcome {
       :measured(measured) => (since, approved_style) = (measured.minutes.span.end, change.new_style)
-      :left_out(_) => (since, approved_style) = (change_time, none)
+      :left_out(_) => (since, approved_style) = (search.counts_as_logged, none)
     }
 
     found.push(Changeover { loom: loom.name, change, outcome })
@@ -306,22 +297,87 @@ fn repeats(change: Change, previous: Change, closures: Timeline) -> Bool {
     and closures.minutes_outside(Period { start: previous.at, end: change.at }) <= repeat_minutes
 }
 
-// When the old style's good cloth ended. `was_approved` is how it stood as the window began.
-fn Evidence.last_good_cloth(self, change: Change, window: Period, was_approved: Bool) -> Minute {
-  claim if succeeds { window.start <= result }
+// `since` is where the last changeover ended, or when it counted as logged if it was left out.
+fn Evidence.search_for(
+  self,
+  change: Change,
+  next: Change?,
+  since: Minute,
+  was_approved: Bool,
+) -> Search {
+  counts_as_logged = @counts_as_logged(change, since)
+  end = next.map(later => @counts_as_logged(later, counts_as_logged)) else all_time.end
+  Search { change, counts_as_logged, window: Period { start: since, end }, was_approved, next }
+}
 
+// Measures the changeover, or fails with the reason to leave it out. The first reason that applies
+// wins, so reordering these checks changes what's printed. `reasons_to_pass_over` comes before them
+// all, and `leave_out_idle` after.
+fn Evidence.measure(self, search: Search) -> Measured {
+  claim if succeeds {
+    result.ends_steady(@loom, search.change, @closures, @rules)
+      and result.ends_approved(@loom, search.change)
+  }
+
+  claim if succeeds {
+    result.has_own_minutes(@loom, search.change, @closures)
+      and result.spares_closed_time(@loom, @closures)
+  }
+
+  claim if succeeds { @last_good_cloth(search) == result.minutes.span.start }
+  claim if succeeds {
+    search.window.start <= result.minutes.span.start
+      and result.minutes.span.end <= search.window.end
+  }
+
+  claim if succeeds and search.next is some(next) {
+    result.steady_run.end() <= @counts_as_logged(next, result.minutes.span.end)
+  }
+
+  change = search.change
   if @loom.counter.is_empty() { fail Reason.no_readings }
 
-  speed = change.old_style.speed
-  var verdicts = @loom.verdicts_on(change.old_style)
-  if was_approved { verdicts.approvals.push(window.start) }
-  good_runs = @runs_during(verdicts.good_time(window), speed).filter(run => run.start() < change.at)
-  last_steady = good_runs.find_last_where(run => run.is_steady_by(@rules.steady, change.at))
-    else fail Reason.no_old_cloth
+  // It starts at the last good cloth, if that has to do with this change.
+  start = @last_good_cloth(search) else fail Reason.no_old_cloth
+  if @saw_new_style_before(start, search) { fail Reason.no_stop }
+  if @ran_on_after(start, search) { fail Reason.ran_rejected }
+
+  // It ends where the first steady run of approved cloth begins.
+  good_time = @loom.verdicts_on(change.new_style).good_time(Period { ..search.window, start })
+  if good_time.periods.is_empty() { fail Reason.not_approved }
+  steady_run =
+    @first_steady_run_during(good_time, change.new_style.speed) else fail Reason.not_steady
+
+  // The counter has to be sound until then, and the cloth has to be this change's.
+  if @has_jump(change, start, steady_run) { fail Reason.counter_jump }
+  if @has_gap(change, start, steady_run) { fail Reason.counter_gap }
+  if @runs_into_next_change(steady_run, search) { fail Reason.not_steady }
+
+  // If the last good cloth was really a long trial, the change's own setup came before it.
+  minutes = @breakdown(Period { start, end: steady_run.start() }, change.new_style, change)
+  look_back = @look_back(start, search)
+  if @has_gap_over_setup(look_back, search) { fail Reason.counter_gap }
+  if @breakdown(look_back, change.old_style, change).work > minutes.work {
+    fail Reason.earlier_work
+  }
+
+  Measured { minutes, steady_run }
+}
+
+// Returns none if the old style has no steady approved run.
+fn Evidence.last_good_cloth(self, search: Search) -> Minute? {
+  claim if result is some(end) { search.window.start <= end }
+
+  (window, logged) = (search.window, search.counts_as_logged)
+  speed = search.change.old_style.speed
+  var verdicts = @loom.verdicts_on(search.change.old_style)
+  if search.was_approved { verdicts.approvals.push(window.start) }
+  good_runs = @runs_during(verdicts.good_time(window), speed).filter(run => run.start() < logged)
+  last_steady = try good_runs.find_last_where(run => run.is_steady_by(@rules.steady, logged))
 
   // Short runs after that are the end of the old order, until the setup crew comes. From then on
   // they're trials of a change that was logged late, unless quality approves the old style again.
-  approval = verdicts.last_approval_in(Period { ..window, end: change.at }) else window.start
+  approval = verdicts.last_approval_in(Period { ..window, end: logged }) else window.start
   var end = good_runs[last_steady].end()
   for run in good_runs[last_steady + 1..] {
     between = Period { start: end, end: run.start() }
@@ -331,53 +387,87 @@ fn Evidence.last_good_cloth(self, change: Change, window: Period, was_approved: 
     end = run.end()
   }
 
-  // Either of these would give a span that has little to do with the change. A verdict on the new
-  // style from before the old one was last approved is about an earlier order.
-  old_seen = verdicts.last_approval_in(Period { start: window.start, end }) else window.start
-  if @loom.verdicts_on(change.new_style).has_any_in(Period { start: old_seen, end }) {
-    fail Reason.no_stop
-  }
-
-  if end < change.at {
-    later = @runs_during(Timeline([Period { start: end, end: change.at }]), speed)
-    if later.any(run => run.until_steady(@rules.steady) is not none) { fail Reason.ran_rejected }
-  }
-
   end
 }
 
-// The last part of the old order, which ends with its last good cloth. If that cloth was really a
-// long trial, the change's own setup is in here. An approval shows that the old style was still on
-// the loom.
-fn Evidence.look_back(self, change: Change, order: Period) -> Period {
-  until = max(order.end, change.at)
-  approval = @loom.verdicts_on(change.old_style).last_approval_in(Period { ..order, end: until })
-  unchecked = Period { ..order, start: min(approval else order.start, order.end) }
-  @closures.last_minutes_outside(unchecked, look_back_minutes)
+// A verdict on the new style from before the old one was last approved is about an earlier order.
+fn Evidence.saw_new_style_before(self, last_good: Minute, search: Search) -> Bool {
+  order = Period { ..search.window, end: last_good }
+  old_seen = @loom.verdicts_on(search.change.old_style).last_approval_in(order) else order.start
+  @loom.verdicts_on(search.change.new_style).has_any_in(Period { ..order, start: old_seen })
 }
 
-// Whether the crew came during a gap in the readings that's late enough to hold the setup. The
-// cloth after such a gap may be a trial, though the old style's run seems unbroken.
-fn Evidence.may_hide_setup(self, change: Change, recent: Period) -> Bool {
-  late_enough = Period { ..recent, start: min(recent.start, change.at) }
-  gaps = @loom.counter.gaps(late_enough, change.old_style.speed, @closures, @rules.max_gap)
-  gaps.any(gap => not @loom.crew.inside(gap).is_empty())
+// Whether the old style had a steady run after its last good cloth, which can't have been approved.
+fn Evidence.ran_on_after(self, last_good: Minute, search: Search) -> Bool {
+  if last_good >= search.counts_as_logged { return false }
+
+  later = Timeline([Period { start: last_good, end: search.counts_as_logged }])
+  @runs_during(later, search.change.old_style.speed)
+    .any(run => run.until_steady(@rules.steady) is not none)
 }
 
-fn Evidence.earlier_work(self, change: Change, recent: Period) -> Int {
-  running = @loom.counter.running(recent, change.old_style.speed, change.top_speed(), @closures)
-  Breakdown(recent, running, @loom.crew, @closures).work
+// Whether the counter rose too fast, from the last good minute until the loom was steady.
+fn Evidence.has_jump(self, change: Change, start: Minute, steady_run: Run) -> Bool {
+  whole = Period { start: start - 1, end: steady_run.end() }
+  if @loom.counter.has_jump(whole, change.top_speed()) { return true }
+
+  // An approval shows that the new style is on the loom, so the old one's speed excuses no more.
+  approval = @loom.verdicts_on(change.new_style).first_approval_in(Period { ..whole, start })
+    else return false
+  @loom.counter.has_jump_beginning_in(Period { ..whole, start: approval }, change.new_style.speed)
 }
 
-// When the loom's next change counts as logged. Any later cloth may be that change's.
-fn Evidence.deadline(self, next: Change?, since: Minute) -> Minute {
-  change = next else return all_time.end
-  @time_of_change(change, since)
+// Whether the loom wove between readings that are too far apart, in that same time. The speed
+// decides whether a closure counts as weaving time, so each part goes by the speed that it's read
+// at.
+fn Evidence.has_gap(self, change: Change, start: Minute, steady_run: Run) -> Bool {
+  parts = [
+    (Period { start: start - 1, end: start }, change.old_style.speed),
+    (Period { start, end: steady_run.start() }, change.top_speed()),
+    (Period { start: steady_run.start(), end: steady_run.end() }, change.new_style.speed),
+  ]
+  parts.any(((period, speed)) => not @gaps(period, speed).is_empty())
+}
+
+// An earlier gap only counts if the crew came during it, and it's late enough to hold the setup.
+// The cloth after it may then be a trial, though the old style's run seems unbroken.
+fn Evidence.has_gap_over_setup(self, look_back: Period, search: Search) -> Bool {
+  late_enough = Period { ..look_back, start: min(look_back.start, search.counts_as_logged) }
+  @gaps(late_enough, search.change.old_style.speed)
+    .any(gap => not @loom.crew.inside(gap).is_empty())
+}
+
+fn Evidence.gaps(self, period: Period, speed: Speed) -> List<Period> {
+  @loom.counter.gaps(period, speed, @closures, @rules.max_gap)
+}
+
+// The window ends where the next change counts as logged if this one is left out. If this one is
+// measured, the next goes by the approvals since its end, which can give an earlier time.
+fn Evidence.runs_into_next_change(self, steady_run: Run, search: Search) -> Bool {
+  next = search.next else return false
+  steady_run.end() > @counts_as_logged(next, steady_run.start())
+}
+
+// The last part of the old order. An approval shows that the old style was still on the loom.
+fn Evidence.look_back(self, last_good: Minute, search: Search) -> Period {
+  order = Period { ..search.window, end: last_good }
+  checked = Period { ..order, end: max(last_good, search.counts_as_logged) }
+  approval = @loom.verdicts_on(search.change.old_style).last_approval_in(checked) else order.start
+  @closures.last_minutes_outside(
+    Period { ..order, start: min(approval, last_good) },
+    look_back_minutes,
+  )
+}
+
+// The period's minutes, with the loom's picks taken as this style's.
+fn Evidence.breakdown(self, period: Period, style: Style, change: Change) -> Breakdown {
+  running = @loom.counter.running(period, style.speed, change.top_speed(), @closures)
+  Breakdown(period, running, @loom.crew, @closures)
 }
 
 // A change that was logged after the new style's approval was made by then, so later cloth isn't
 // the old style's. If a steady run came in between, the two may have nothing to do with each other.
-fn Evidence.time_of_change(self, change: Change, since: Minute) -> Minute {
+fn Evidence.counts_as_logged(self, change: Change, since: Minute) -> Minute {
   claim since <= result <= change.at
 
   approval = @standing_approval(change, since) else return change.at
@@ -398,34 +488,18 @@ fn Evidence.standing_approval(self, change: Change, since: Minute) -> Minute? {
   latest.start
 }
 
-// Measures a changeover that starts with the window, and has to be over within it.
-fn Evidence.measure(self, change: Change, window: Period) -> Measured {
-  claim if succeeds {
-    result.ends_steady(@loom, change, @closures, @rules) and result.ends_approved(@loom, change)
+// A rejection ends a run, however soon it's lifted, so each approved period is searched alone.
+fn Evidence.first_steady_run_during(self, time: Timeline, speed: Speed) -> Run? {
+  claim if result is some(run) {
+    is_steady(run, @loom, speed, @closures, @rules)
+      and any period in time.periods { period.start <= run.start() < run.end() <= period.end }
   }
 
-  claim if succeeds {
-    result.has_own_minutes(@loom, change, @closures) and result.spares_closed_time(@loom, @closures)
+  for period in time.periods {
+    if @first_steady_run(period, speed) is some(run) { return run }
   }
 
-  claim if succeeds {
-    result.minutes.span.start == window.start and result.minutes.span.end <= window.end
-  }
-
-  speed = change.new_style.speed
-  good_time = @loom.verdicts_on(change.new_style).good_time(window)
-  if good_time.periods.is_empty() { fail Reason.not_approved }
-
-  // A rejection ends a run, however soon it's lifted, so each approved period is searched alone.
-  for period in good_time.periods {
-    steady_run = @first_steady_run(period, speed) else continue
-    @check_counter(change, window.start, steady_run)
-    span = Period { start: window.start, end: steady_run.start() }
-    running = @loom.counter.running(span, speed, change.top_speed(), @closures)
-    return Measured { minutes: Breakdown(span, running, @loom.crew, @closures), steady_run }
-  }
-
-  fail Reason.not_steady
+  none
 }
 
 fn Evidence.first_steady_run(self, period: Period, speed: Speed) -> Run? {
@@ -450,32 +524,6 @@ fn Evidence.first_steady_run(self, period: Period, speed: Speed) -> Run? {
   }
 
   none
-}
-
-// Fails unless the counter can be relied on, from the last good minute until the loom was steady.
-fn Evidence.check_counter(self, change: Change, start: Minute, steady_run: Run) {
-  whole = Period { start: start - 1, end: steady_run.end() }
-  if @loom.counter.has_jump(whole, change.top_speed()) { fail Reason.counter_jump }
-
-  // An approval shows that the new style is on the loom, so the old one's speed excuses no more.
-  if @loom.verdicts_on(change.new_style).first_approval_in(Period { ..whole, start }) is some(at) {
-    since_approval = Period { ..whole, start: at }
-    if @loom.counter.has_jump_beginning_in(since_approval, change.new_style.speed) {
-      fail Reason.counter_jump
-    }
-  }
-
-  // The speed decides whether a closure counts as weaving time, so each part is checked at the
-  // speed at which it was read.
-  parts = [
-    (Period { ..whole, end: start }, change.old_style.speed),
-    (Period { start, end: steady_run.start() }, change.top_speed()),
-    (Period { ..whole, start: steady_run.start() }, change.new_style.speed),
-  ]
-  for (period, speed) in parts {
-    gaps = @loom.counter.gaps(period, speed, @closures, @rules.max_gap)
-    if not gaps.is_empty() { fail Reason.counter_gap }
-  }
 }
 
 // No run reaches from one of the periods into the next.
