@@ -83,6 +83,11 @@ spec fn rise(earlier: Reading, later: Reading) -> Int {
   later.count - if later.count < earlier.count { 0 } else { earlier.count }
 }
 
+// A counter that falls was reset to zero.
+pub fn picks_between(earlier_count: Size, later_count: Size) -> Size {
+  if later_count < earlier_count { later_count } else { later_count - earlier_count }
+}
+
 // The position of the reading at which one minute's picks no longer fit in an Int.
 pub data TooManyPicks { position: Int }
 
@@ -125,8 +130,7 @@ pub fn Counter.new(readings: [Reading]) -> Counter {
     invariant if readings.size > 0 { picks == rise_from(readings[..i], readings[i - 1].at) }
 
     (earlier, later) = (readings[i - 1], readings[i])
-    was_reset = later.count < earlier.count
-    woven = if was_reset { later.count } else { later.count - earlier.count }
+    woven = picks_between(earlier.count, later.count)
     picks = picks.checked_add(woven) else fail TooManyPicks { position: i }
     is_estimated = is_estimated or earlier.is_estimate or later.is_estimate
     if earlier.is_estimate and earlier.at == later.at { borrowed = woven }
@@ -370,16 +374,13 @@ pub fn Counter.gaps(
   })
 }
 
-// Whether the counter rose in the window by more than the loom could have woven.
-pub fn Counter.has_jump(self, window: Period, speed: Speed) -> Bool {
+// The times that overlap the window in which the counter rose by more than the loom could have
+// woven.
+pub fn Counter.jumps(self, window: Period, speed: Speed) -> List<Period> {
   (first, end) = @positions(window)
-  @intervals[first..end].any(interval => interval.is_jump(speed))
-}
-
-// The same, of just the pairs of readings that begin in the window.
-pub fn Counter.has_jump_beginning_in(self, window: Period, speed: Speed) -> Bool {
-  (first, end) = @positions(window)
-  @intervals[first..end].any(interval => window.has(interval.read_at()) and interval.is_jump(speed))
+  @intervals[first..end]
+    .filter(interval => interval.is_jump(speed))
+    .map(interval => Period { ..interval.period, start: interval.read_at() })
 }
 
 // The range of the intervals that overlap the window.

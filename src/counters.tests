@@ -29,8 +29,8 @@ test "no pick is lost between readings in one minute" {
 test "a jump is no cloth" {
   loom = counter([(0, 0), (10, 2000), (20, 4010)])
   expect loom.stretches(day, speed, always_open) == [stretch(0, 10, 200)]
-  expect loom.has_jump(day, speed)
-  expect not loom.has_jump(period(0, 10), speed)
+  expect loom.jumps(day, speed) == [period(10, 20)]
+  expect loom.jumps(period(0, 10), speed) == []
 }
 
 test "a few picks are a few minutes of running, next to the busier neighbor" {

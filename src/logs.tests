@@ -151,7 +151,7 @@ test "even weaving shows at its pace in every open minute, on whatever seconds i
   found = counter.stretches(whole, 500, mill.closures)
   shown = Timeline(found.map(stretch => stretch.period) + mill.closures.periods)
   expect shown.outside(whole) == []
-  expect not counter.has_jump(whole, 500)
+  expect counter.jumps(whole, 500) == []
 
   // Counts are whole picks, so an estimate may be one out.
   for stretch in found {

@@ -129,12 +129,13 @@ fn Evidence.ran_on_after(self, last_good: Minute, search: Search) -> Bool {
 // Whether the counter rose too fast, from the last good minute until the loom was steady.
 fn Evidence.has_jump(self, change: Change, start: Minute, steady_run: Run) -> Bool {
   whole = Period { start: start - 1, end: steady_run.end() }
-  if @loom.counter.has_jump(whole, change.top_speed()) { return true }
+  if not @loom.counter.jumps(whole, change.top_speed()).is_empty() { return true }
 
   // An approval shows that the new style is on the loom, so the old one's speed excuses no more.
   approval = @loom.verdicts_on(change.new_style).first_approval_in(Period { ..whole, start })
     else return false
-  @loom.counter.has_jump_beginning_in(Period { ..whole, start: approval }, change.new_style.speed)
+  jumps = @loom.counter.jumps(Period { ..whole, start: approval }, change.new_style.speed)
+  jumps.any(jump => jump.start >= approval)
 }
 
 // Whether the loom wove between readings that are too far apart, in that same time. The speed

@@ -1,7 +1,7 @@
 // Brings a counter's readings to whole minutes. Dropping their seconds would give one minute
 // another's picks, so the count at the start of a minute is estimated.
 import ./cells { minute_of, start_of }
-import ./counters { Reading }
+import ./counters { Reading, picks_between }
 import ./periods { Minute, Period, Timeline }
 
 pub data LoggedReading { line: Int, at: Moment, count: Size }
@@ -109,10 +109,8 @@ fn stood_while_closed(logged: [LoggedReading], i: Int, closures: Timeline) -> Bo
 
 fn pace(picks: Int, time: Duration) -> F64 { F64(picks) / time.float_seconds() }
 
-// A counter that falls was reset to zero.
 fn rise_to(logged: [LoggedReading], i: Int) -> Size {
-  (earlier, later) = (logged[i - 1].count, logged[i].count)
-  if later < earlier { later } else { later - earlier }
+  picks_between(logged[i - 1].count, logged[i].count)
 }
 
 fn Weaving.time(self) -> Duration { @end - @start }
