@@ -1,4 +1,5 @@
 // What a loom's pick counter says about when the loom ran. A pick is one weft thread.
+import ./estimates { Estimation }
 import ./periods { Minute, Period, Timeline, all_time, total_minutes }
 
 // Picks per minute.
@@ -14,17 +15,24 @@ const most_pace = 200
 // How many pairs of readings on one side of a stop give the pace there.
 const pace_pairs = 4
 
-// How much longer than it was a stop may seem, in hundredths of a minute. Counts are whole picks,
-// and an estimate may move some of them out of the pairs of readings that a stop is measured in.
+// How much longer than it was a stop may seem, in hundredths of a minute, since counts are whole
+// picks.
 const count_doubt = 5
-const estimate_doubt = 33
 
 pub data Reading { at: Minute, count: Size, is_estimate: Bool = false }
 
-// A time in which the loom wove. `pace` is what counts as cloth, and `best_pace` is the most that
-// the readings allow. `doubt` is how much time the loom may only seem to have lost because its
-// counts are estimates, in hundredths of a minute.
-pub data Stretch { period: Period, pace: Percent, best_pace: Int, doubt: Int = 0 }
+// A time in which the loom wove.
+pub data Stretch {
+  period: Period,
+  pace: Percent,   // what counts as cloth
+  best_pace: Int,  // the most that the readings allow, which may be over 100
+  shortfall: Int,  // the time that was surely lost at full speed, in hundredths of a minute
+}
+
+pub fn Stretch.new(period: Period, pace: Size) -> Stretch {
+  counted = min(pace, 100)
+  Stretch { period, pace: counted, best_pace: pace, shortfall: period.minutes() * (100 - counted) }
+}
 
 // Whether the loom mostly stood.
 pub fn Stretch.is_slow(self) -> Bool { @best_pace < least_pace }
@@ -42,13 +50,8 @@ pub spec fn cloth_in(stretches: [Stretch], period: Period) -> Int {
 }
 
 // From one reading to the next.
-type Interval {
-  period: Period,
-  picks: Int,
-  borrowed: Size = 0,           // the picks that an estimate took from before the earlier reading
-  is_estimated: Bool = false,   // the count at one end or both
-  starts_unread: Bool = false,  // the earlier reading was taken in the minute before
-} where period.start < period.end, picks >= borrowed
+pub data Interval { period: Period, picks: Int, estimation: Estimation = estimates.exact }
+  where period.start < period.end, picks >= estimation.borrowed
 
 pub type Counter { intervals: List<Interval> }
   claim every i in 1..@intervals.size { @intervals[i - 1].period.end == @intervals[i].period.start }
@@ -120,7 +123,7 @@ pub fn Counter.new(readings: [Reading]) -> Counter {
     }
   }
 
-  var intervals = List<Interval>(), picks = 0, borrowed: Size = 0, is_estimated = false
+  var intervals = List<Interval>(), picks = 0, estimation = estimates.exact
   for i in 1..readings.size {
     invariant if intervals.last() is some(last) { last.period.end == readings[i - 1].at }
     invariant every k in 0..i {
@@ -132,27 +135,19 @@ pub fn Counter.new(readings: [Reading]) -> Counter {
     (earlier, later) = (readings[i - 1], readings[i])
     woven = picks_between(earlier.count, later.count)
     picks = picks.checked_add(woven) else fail TooManyPicks { position: i }
-    is_estimated = is_estimated or earlier.is_estimate or later.is_estimate
-    if earlier.is_estimate and earlier.at == later.at { borrowed = woven }
+    estimation.add(earlier, later)
 
     // What's woven between two readings in one minute is carried into the next interval. If the
     // loom then stood, that interval is just the one minute.
     if earlier.at != later.at {
       period = Period { start: earlier.at, end: later.at }
       end = if picks > 0 and woven == 0 { period.start + 1 } else { period.end }
-      intervals.push(Interval {
-        period: Period { ..period, end },
-        picks,
-        borrowed,
-        is_estimated,
-        starts_unread: earlier.is_estimate,
-      })
-
+      intervals.push(Interval { period: Period { ..period, end }, picks, estimation })
       if end < period.end {
         intervals.push(Interval { period: Period { ..period, start: end }, picks: 0 })
       }
 
-      (picks, borrowed, is_estimated) = (0, 0, false)
+      (picks, estimation) = (0, estimates.exact)
     }
   }
 
@@ -188,7 +183,7 @@ pub fn Counter.stretches_where(
     cloth_in(result, period) * speed <= @picks_around(period.start, period.end) * 100
   }
 
-  var found = List<Stretch>(), own = List<Stretch>(), was_running = false
+  var found = List<Stretch>(), own = List<Stretch>()
   (first, end) = @positions(window)
   for at, interval in @intervals[first..end] {
     invariant every period: Period {
@@ -196,21 +191,11 @@ pub fn Counter.stretches_where(
         <= picks_in(@intervals[..first + at], period.start, period.end) * 100
     }
 
-    // Picks that were borrowed from minutes with a stop in them may be an earlier trial's.
-    var unsure: Size = 0
-    if not was_running
-        and interval.borrowed > 0
-        and @intervals.get(first + at - 1) is some(lender)
-        and lender.picks > 0
-        and lender.period.minutes() > 1 {
-      lender.find_stretches(edit own, lender.period, speed, closures)
-      if own.is_empty() or own[0].is_slow() or not keep(own) { unsure = interval.borrowed }
-    }
-
-    interval.find_stretches(edit own, window, speed, closures, unsure)
-    is_kept = not own.is_empty() and keep(own)
-    was_running = is_kept and not own[0].is_slow()
-    if is_kept { found.extend(own) }
+    interval.find_stretches(edit own, window, speed, closures)
+    if own.is_empty() or not keep(own) { continue }
+    so_far = @intervals[..first + at + 1]
+    estimates.discount_borrowed(edit own, so_far, found.last(), speed, closures, keep)
+    found.extend(own)
   }
 
   found
@@ -224,9 +209,7 @@ pub fn Counter.stop_between(self, between: Period, speed: Speed, closures: Timel
   later = end - 1
   if earlier == later { return no_stop }
 
-  // An estimate may have cut the earlier pair's last seconds off, as an interval of their own.
-  is_cut_off = earlier > 0 and @intervals[earlier].borrowed == @intervals[earlier].picks
-  first = if is_cut_off { earlier - 1 } else { earlier }
+  first = estimates.start_of_pair(@intervals, earlier)
   (pace_before, pace_after) = @paces_around(first, later, speed, closures)
   before = @intervals[first..earlier + 1].sum(each => each.lost(pace_before, closures))
   after = @intervals[later].lost(pace_after, closures)
@@ -253,8 +236,7 @@ pub fn Counter.stop_between(self, between: Period, speed: Speed, closures: Timel
     period.end = closures.after_minutes_outside(between.end, minutes_after) else all_time.end
   }
 
-  has_estimates = @intervals[first..end].any(each => each.is_estimated)
-  Stop { period, lost: lost - if has_estimates { estimate_doubt } else { count_doubt } }
+  Stop { period, lost: lost - max(count_doubt, estimates.doubt_in(@intervals[first..end])) }
 }
 
 // The picks an hour at which the loom wove before one interval and after another. Each is the
@@ -289,7 +271,7 @@ fn Counter.paces_beyond(
   while paces.size < pace_pairs and @intervals.get(at) is some(interval) {
     at += step
     if interval.is_shut_down(closures) { continue }
-    pace = interval.pace(interval.weaving_time(speed, closures), speed)
+    pace = pace_of(interval.picks, interval.weaving_time(speed, closures), speed)
     if pace < least_pace or pace > most_pace { break }
     paces.push(interval.hourly(speed, closures))
   }
@@ -361,16 +343,9 @@ pub fn Counter.gaps(
 ) -> List<Period> {
   (first, end) = @positions(window)
   @intervals[first..end].filter_map(interval => {
-    as_read = Interval {
-      ..interval,
-      period: Period { ..interval.period, start: interval.read_at() },
-    }
-
-    if interval.picks > 0 and total_minutes(as_read.weaving_time(speed, closures)) > max_gap {
-      interval.period
-    } else {
-      none
-    }
+    if interval.picks == 0 { return none }
+    minutes = total_minutes(estimates.as_read(interval).weaving_time(speed, closures))
+    if minutes > max_gap { interval.period } else { none }
   })
 }
 
@@ -380,7 +355,7 @@ pub fn Counter.jumps(self, window: Period, speed: Speed) -> List<Period> {
   (first, end) = @positions(window)
   @intervals[first..end]
     .filter(interval => interval.is_jump(speed))
-    .map(interval => Period { ..interval.period, start: interval.read_at() })
+    .map(interval => estimates.as_read(interval).period)
 }
 
 // The range of the intervals that overlap the window.
@@ -392,16 +367,13 @@ fn Counter.positions(self, window: Period) -> (Int, Int) {
 }
 
 // Replaces what's in `found`. A year has millions of intervals, so they share one list.
-// The `unsure` picks show that the loom ran, but aren't cloth.
-fn Interval.find_stretches(
+pub fn Interval.find_stretches(
   self,
   edit found: List<Stretch>,
   window: Period,
   speed: Speed,
   closures: Timeline,
-  unsure: Size = 0,
 ) {
-  require unsure <= @picks
   claim every stretch in found {
     window.has(stretch.period.start)
       and window.includes(stretch.period)
@@ -415,50 +387,30 @@ fn Interval.find_stretches(
   }
 
   found.clear()
+  if @picks == 0 { return }
+
   parts = @weaving_time(speed, closures)
-  exact_pace = @pace(parts, speed)
+  exact_pace = pace_of(@picks, parts, speed)
+  if exact_pace > most_pace { return }
 
-  // Estimates can be a pick short, and a minute further apart than their readings were. Neither may
-  // make a stop, though only the picks that were counted are cloth.
-  best_pace = if @is_estimated and @picks > 0 {
-    @pace(parts, speed, extra_picks: 1)
-  } else {
-    exact_pace
-  }
-
-  if @picks == 0 or exact_pace > most_pace { return }
-
-  sure_pace = if unsure > 0 { @pace(parts, speed, extra_picks: -unsure) } else { exact_pace }
-  pace = Int(min(sure_pace, 100))
+  pace = Int(exact_pace)
   for at, part in parts {
     invariant every period: Period {
-      cloth_in(found, period) <= parts[..at].sum(each => each.end - each.start) * pace
+      cloth_in(found, period) <= parts[..at].sum(each => each.end - each.start) * min(pace, 100)
     }
 
     period = part.overlap(window) else continue
-    doubt = if @is_estimated {
-      best = Int(min(best_pace, 100))
-      period.minutes() * (best - pace) + 100 - best
-    } else {
-      0
-    }
-
-    found.push(Stretch { period, pace, best_pace: Int(best_pace), doubt })
+    found.push(estimates.with_benefit_of_doubt(Stretch(period, pace), self, parts, speed))
   }
 }
 
 // The parts of the interval in which its picks were woven. Those are the open ones, unless it must
 // have taken overtime.
-fn Interval.weaving_time(self, speed: Speed, closures: Timeline) -> List<Period> {
+pub fn Interval.weaving_time(self, speed: Speed, closures: Timeline) -> List<Period> {
   claim every part in result { @period.includes(part) }
 
   open = closures.outside(@period)
-  if open.is_empty() or @pace(open, speed) > most_pace { [@period] } else { open }
-}
-
-// The minute in which the earlier reading was taken.
-fn Interval.read_at(self) -> Minute {
-  @period.start - if @starts_unread { 1 } else { 0 }
+  if open.is_empty() or pace_of(@picks, open, speed) > most_pace { [@period] } else { open }
 }
 
 fn Interval.is_jump(self, speed: Speed) -> Bool {
@@ -476,11 +428,10 @@ fn Interval.running_minutes(self, speed: Speed) -> Int {
   @picks / speed + if rest >= speed - rest { 1 } else { 0 }
 }
 
-// The open time that the picks don't account for, in hundredths of a minute. An estimate may have
-// widened a stop by half a minute, which leaves the interval beside it with that many picks extra.
+// The open time that the picks don't account for, in hundredths of a minute.
 fn Interval.lost(self, picks_an_hour: i128, closures: Timeline) -> Int {
   open = closures.minutes_outside(@period) * 100
-  least = if @is_estimated and open > 0 { -50 } else { 0 }
+  least = if open > 0 { -estimates.most_gained(self) } else { 0 }
   Int(max(open - i128(@picks) * 6000 / picks_an_hour, least))
 }
 
@@ -488,6 +439,6 @@ fn Interval.hourly(self, speed: Speed, closures: Timeline) -> i128 {
   i128(@picks) * 60 / total_minutes(@weaving_time(speed, closures))
 }
 
-fn Interval.pace(self, parts: [Period], speed: Speed, extra_picks: Int = 0) -> i128 {
-  (i128(@picks) + extra_picks) * 100 / (i128(speed) * total_minutes(parts))
+pub fn pace_of(picks: i128, weaving_time: [Period], speed: Speed) -> i128 {
+  picks * 100 / (i128(speed) * total_minutes(weaving_time))
 }

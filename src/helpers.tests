@@ -23,7 +23,8 @@ pub fn is_in(periods: [Period], minute: Int) -> Bool {
 }
 
 pub fn stretch(start: Minute, end: Minute, pace: Int = 100) -> Stretch {
-  Stretch { period: period(start, end), pace: min(pace, 100), best_pace: pace }
+  shortfall = (end - start) * max(100 - pace, 0)
+  Stretch { period: period(start, end), pace: min(pace, 100), best_pace: pace, shortfall }
 }
 
 // The base, and the parts with these initials.

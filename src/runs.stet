@@ -148,7 +148,7 @@ fn is_brief_stop(stop: Period, crew: Timeline, closures: Timeline, max_stop: Int
 // there, and the loom lost more time than a brief stop takes, it was presumably still being
 // adjusted.
 pub fn hides_adjustment(stretches: [Stretch], crew: Timeline, max_stop: Size) -> Bool {
-  lost = stretches.sum(stretch => stretch.period.minutes() * 100 - cloth(stretch) - stretch.doubt)
+  lost = stretches.sum(stretch => stretch.shortfall)
   lost > max_stop * 100 and stretches.any(stretch => not crew.inside(stretch.period).is_empty())
 }
 
