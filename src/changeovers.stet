@@ -7,6 +7,7 @@ import ./counters { Speed, cloth_in }
 import ./mill { Change, Loom, Mill, Style }
 import ./periods { Minute, Period, Timeline, all_time }
 import ./runs { Run }
+import ./stops { StopRules }
 
 pub type Length = Int where it >= 1
 pub type IdleLimit = Int where it >= 0

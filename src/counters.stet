@@ -1,32 +1,28 @@
 // What a loom's pick counter says about when the loom ran. A pick is one weft thread.
 import ./estimates { Estimation }
-import ./periods { Minute, Period, Timeline, all_time, total_minutes }
+import ./periods { Minute, Period, Timeline, total_minutes }
 
 // Picks per minute.
 pub type Speed = Int where it >= 1
 
 pub type Percent = Int where 0 <= it <= 100
 
+// A time, in hundredths of a minute.
+pub type Hundredths = Int
+
 // A pace is a percentage of what the style's speed would weave. Below the least, the loom mostly
 // stood. Above the most, the counter is at fault.
-const least_pace = 50
-const most_pace = 200
-
-// How many pairs of readings on one side of a stop give the pace there.
-const pace_pairs = 4
-
-// How much longer than it was a stop may seem, in hundredths of a minute, since counts are whole
-// picks.
-const count_doubt = 5
+pub const least_pace = 50
+pub const most_pace = 200
 
 pub data Reading { at: Minute, count: Size, is_estimate: Bool = false }
 
 // A time in which the loom wove.
 pub data Stretch {
   period: Period,
-  pace: Percent,   // what counts as cloth
-  best_pace: Int,  // the most that the readings allow, which may be over 100
-  shortfall: Int,  // the time that was surely lost at full speed, in hundredths of a minute
+  pace: Percent,          // what counts as cloth
+  best_pace: Int,         // the most that the readings allow, which may be over 100
+  shortfall: Hundredths,  // the time that was surely lost, at full speed
 }
 
 pub fn Stretch.new(period: Period, pace: Size) -> Stretch {
@@ -36,9 +32,6 @@ pub fn Stretch.new(period: Period, pace: Size) -> Stretch {
 
 // Whether the loom mostly stood.
 pub fn Stretch.is_slow(self) -> Bool { @best_pace < least_pace }
-
-// When the loom may have stood, and the open time that it surely lost, in hundredths of a minute.
-pub data Stop { period: Period, lost: Int }
 
 // In hundredths of a minute at full speed.
 pub spec fn cloth_in(stretches: [Stretch], period: Period) -> Int {
@@ -53,7 +46,7 @@ pub spec fn cloth_in(stretches: [Stretch], period: Period) -> Int {
 pub data Interval { period: Period, picks: Int, estimation: Estimation = estimates.exact }
   where period.start < period.end, picks >= estimation.borrowed
 
-pub type Counter { intervals: List<Interval> }
+pub type Counter { pub readonly intervals: List<Interval> }
   claim every i in 1..@intervals.size { @intervals[i - 1].period.end == @intervals[i].period.start }
 
 // Whether the counter rose between the readings on either side of the minute.
@@ -201,89 +194,6 @@ pub fn Counter.stretches_where(
   found
 }
 
-// The stop between two stretches in which the loom mostly ran. It may reach into their own pairs of
-// readings, so all the time that's lost from the one pair to the other is taken as this stop's.
-pub fn Counter.stop_between(self, between: Period, speed: Speed, closures: Timeline) -> Stop {
-  no_stop = Stop { period: between, lost: 0 }
-  (earlier, end) = @positions(Period { start: between.start - 1, end: between.end + 1 })
-  later = end - 1
-  if earlier == later { return no_stop }
-
-  first = estimates.start_of_pair(@intervals, earlier)
-  (pace_before, pace_after) = @paces_around(first, later, speed, closures)
-  before = @intervals[first..earlier + 1].sum(each => each.lost(pace_before, closures))
-  after = @intervals[later].lost(pace_after, closures)
-  slower = min(pace_before, pace_after)
-  within = @intervals[earlier + 1..later].sum(each => each.lost(slower, closures))
-  lost = before + within + after
-
-  // With no open time between the two pairs, it takes the loss of half of theirs to show a stop.
-  whole = Period { start: @intervals[first].period.start, end: @intervals[later].period.end }
-  if closures.minutes_outside(between) == 0
-      and lost + count_doubt < closures.minutes_outside(whole) * 50 {
-    return no_stop
-  }
-
-  // The whole minutes that the two pairs lost are put next to the rest of the stop.
-  (minutes_before, minutes_after) = ((before + count_doubt) / 100, (after + count_doubt) / 100)
-  var period = between
-  if minutes_before > 0 {
-    earlier_pair = Period { ..whole, end: between.start }
-    period.start = closures.last_minutes_outside(earlier_pair, minutes_before).start
-  }
-
-  if minutes_after > 0 {
-    period.end = closures.after_minutes_outside(between.end, minutes_after) else all_time.end
-  }
-
-  Stop { period, lost: lost - max(count_doubt, estimates.doubt_in(@intervals[first..end])) }
-}
-
-// The picks an hour at which the loom wove before one interval and after another. Each is the
-// middle one of a few, or the higher of two, so that another stop nearby doesn't thin it. Where one
-// side has too few, the other makes them up.
-fn Counter.paces_around(
-  self,
-  first: Int,
-  last: Int,
-  speed: Speed,
-  closures: Timeline,
-) -> (i128, i128) {
-  before = @paces_beyond(first, -1, speed, closures)
-  after = @paces_beyond(last, 1, speed, closures)
-  if before.is_empty() and after.is_empty() {
-    own = max(@intervals[first].hourly(speed, closures), @intervals[last].hourly(speed, closures))
-    return (own, own)
-  }
-
-  (middle_pace(before + after), middle_pace(after + before))
-}
-
-// The picks an hour of the nearest intervals in one direction, for as long as the loom mostly ran.
-fn Counter.paces_beyond(
-  self,
-  from: Int,
-  step: Int,
-  speed: Speed,
-  closures: Timeline,
-) -> List<i128> {
-  var paces = List<i128>(), at = from + step
-  while paces.size < pace_pairs and @intervals.get(at) is some(interval) {
-    at += step
-    if interval.is_shut_down(closures) { continue }
-    pace = pace_of(interval.picks, interval.weaving_time(speed, closures), speed)
-    if pace < least_pace or pace > most_pace { break }
-    paces.push(interval.hourly(speed, closures))
-  }
-
-  paces
-}
-
-fn middle_pace(paces: [i128]) -> i128 {
-  nearest = paces.first_items(pace_pairs).sorted()
-  nearest[nearest.size / 2]
-}
-
 // The minutes in and around the window in which the loom ran. Two readings say for how long it ran
 // between them, but not when, so those minutes are put next to the busier neighbor. Picks
 // that could have been woven at `top_speed` while the mill was open aren't taken for overtime.
@@ -359,7 +269,7 @@ pub fn Counter.jumps(self, window: Period, speed: Speed) -> List<Period> {
 }
 
 // The range of the intervals that overlap the window.
-fn Counter.positions(self, window: Period) -> (Int, Int) {
+pub fn Counter.positions(self, window: Period) -> (Int, Int) {
   (
     @intervals.partition_point(interval => interval.period.end <= window.start),
     @intervals.partition_point(interval => interval.period.start < window.end),
@@ -418,7 +328,7 @@ fn Interval.is_jump(self, speed: Speed) -> Bool {
 }
 
 // A loom that stands while the mill is closed shows nothing of how busy it was.
-fn Interval.is_shut_down(self, closures: Timeline) -> Bool {
+pub fn Interval.is_shut_down(self, closures: Timeline) -> Bool {
   @picks == 0 and closures.outside(@period).is_empty()
 }
 
@@ -426,17 +336,6 @@ fn Interval.is_shut_down(self, closures: Timeline) -> Bool {
 fn Interval.running_minutes(self, speed: Speed) -> Int {
   rest = @picks % speed
   @picks / speed + if rest >= speed - rest { 1 } else { 0 }
-}
-
-// The open time that the picks don't account for, in hundredths of a minute.
-fn Interval.lost(self, picks_an_hour: i128, closures: Timeline) -> Int {
-  open = closures.minutes_outside(@period) * 100
-  least = if open > 0 { -estimates.most_gained(self) } else { 0 }
-  Int(max(open - i128(@picks) * 6000 / picks_an_hour, least))
-}
-
-fn Interval.hourly(self, speed: Speed, closures: Timeline) -> i128 {
-  i128(@picks) * 60 / total_minutes(@weaving_time(speed, closures))
 }
 
 pub fn pace_of(picks: i128, weaving_time: [Period], speed: Speed) -> i128 {

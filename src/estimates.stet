@@ -2,16 +2,18 @@
 // estimates the counts at whole minutes, and those can be a pick or part of a minute out.
 //
 // If all readings are on whole minutes, nothing here has any effect. To follow that plain case,
-// pass over each use of this module in counters.stet.
-import ./counters { Interval, Reading, Speed, Stretch, cloth_in, pace_of, picks_between }
+// pass over each use of this module in counters.stet and stops.stet.
+import ./counters {
+  Hundredths, Interval, Reading, Speed, Stretch, cloth_in, pace_of, picks_between,
+}
 import ./periods { Period, Timeline }
 
-// How much longer than it was a stop may seem, in hundredths of a minute, since an estimate may
-// move picks out of the pairs of readings that it's measured in.
-const stop_doubt = 33
+// How much longer than it was a stop may seem, since an estimate may move picks out of the pairs of
+// readings that it's measured in.
+const stop_doubt: Hundredths = 33
 
-// By how much an estimate may have widened a stop, in hundredths of a minute.
-const most_widening = 50
+// readings.stet widens a stop to whole minutes, by up to this much at each end.
+const most_widening: Hundredths = 50
 
 // How an interval rests on estimates.
 pub type Estimation {
@@ -98,13 +100,13 @@ pub fn start_of_pair(intervals: [Interval], at: Int) -> Int {
   if at > 0 and intervals[at].estimation.borrowed == intervals[at].picks { at - 1 } else { at }
 }
 
-// By how much an interval may weave more than its open time allows, in hundredths of a minute. If
-// an estimate widened the stop beside it, it has the picks of that time too.
-pub fn most_gained(interval: Interval) -> Int {
+// By how much an interval may weave more than its open time allows. If an estimate widened the stop
+// beside it, it has the picks of that time too.
+pub fn most_gained(interval: Interval) -> Hundredths {
   if interval.estimation.is_estimated { most_widening } else { 0 }
 }
 
-// How much longer than it was a stop in these intervals may seem, in hundredths of a minute.
-pub fn doubt_in(intervals: [Interval]) -> Int {
+// How much longer than it was a stop in these intervals may seem.
+pub fn doubt_in(intervals: [Interval]) -> Hundredths {
   if intervals.any(each => each.estimation.is_estimated) { stop_doubt } else { 0 }
 }

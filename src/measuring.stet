@@ -100,8 +100,7 @@ fn Evidence.last_good_cloth(self, search: Search) -> Minute? {
   approval = verdicts.last_approval_in(Period { ..window, end: logged }) else window.start
   var end = good_runs[last_steady].end()
   for run in good_runs[last_steady + 1..] {
-    between = Period { start: end, end: run.start() }
-    stop = @loom.counter.stop_between(between, speed, @closures).period
+    stop = @stop_rules(speed).measure(Period { start: end, end: run.start() }).period
     unchecked = Period { ..stop, start: approval.clamp(stop.start, stop.end) }
     if not @loom.crew.inside(unchecked).is_empty() { break }
     end = run.end()
@@ -229,11 +228,12 @@ fn Evidence.first_steady_run(self, period: Period, speed: Speed) -> Run? {
       and period.start <= run.start() < run.end() <= period.end
   }
 
+  stop_rules = @stop_rules(speed)
   stretches = @loom.counter.stretches_where(period, speed, @closures, between_readings => {
-    not runs.hides_adjustment(between_readings, @loom.crew, @rules.max_stop)
+    not stop_rules.hides_adjustment(between_readings)
   })
 
-  for run in runs.split(stretches, @loom.counter, speed, @loom.crew, @closures, @rules.max_stop) {
+  for run in runs.split(stretches, stop_rules) {
     part = run.until_steady(@rules.steady) else continue
     proof runs.cloth_is_between_ends(part, @loom.crew, @closures, @rules.max_stop)
     spec whole = Period { start: part.start(), end: part.end() }
@@ -254,7 +254,16 @@ fn Evidence.runs_during(self, time: Timeline, speed: Speed) -> List<Run> {
   }
 
   time.periods.flat_map(period => {
-    stretches = @loom.counter.stretches(period, speed, @closures)
-    runs.split(stretches, @loom.counter, speed, @loom.crew, @closures, @rules.max_stop)
+    runs.split(@loom.counter.stretches(period, speed, @closures), @stop_rules(speed))
   })
+}
+
+fn Evidence.stop_rules(self, speed: Speed) -> StopRules {
+  StopRules {
+    counter: @loom.counter,
+    speed,
+    crew: @loom.crew,
+    closures: @closures,
+    max_stop: @rules.max_stop,
+  }
 }

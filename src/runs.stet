@@ -1,6 +1,7 @@
-// Tells steady running from trials.
+// Tells steady running from trials. stops.stet says what ends a run.
 import ./counters { Counter, Speed, Stretch, cloth_in }
 import ./periods { Minute, Period, Timeline }
+import ./stops { StopRules, is_brief }
 
 // Weaving with nothing but brief stops in it, such as for a broken thread.
 pub data Run { stretches: List<Stretch> } where stretches.size > 0
@@ -23,13 +24,6 @@ pub spec fn Run.is_unbroken(self, crew: Timeline, closures: Timeline, max_stop: 
   every i in 1..@stretches.size {
     is_brief(@stretches[i - 1].period.end, @stretches[i].period.start, crew, closures, max_stop)
   }
-}
-
-// A stop that the setup crew attends is an adjustment, so it ends a run however short it is.
-spec fn is_brief(start: Int, end: Int, crew: Timeline, closures: Timeline, max_stop: Int) -> Bool {
-  stop = range_list(start, end)
-  stop.count(minute => not crew.has(minute)) == end - start
-    and stop.count(minute => not closures.has(minute)) <= max_stop
 }
 
 // The counter rose wherever the run has the loom weaving, and by this many minutes' cloth in all.
@@ -58,17 +52,10 @@ pub proof fn cloth_is_between_ends(run: Run, crew: Timeline, closures: Timeline,
   }
 }
 
-// The stretches are the counter's at this speed, in order. A run begins and ends with the loom
-// mostly running, and takes in the slow stretches of its brief stops.
-pub fn split(
-  stretches: [Stretch],
-  counter: Counter,
-  speed: Speed,
-  crew: Timeline,
-  closures: Timeline,
-  max_stop: Size,
-) -> List<Run> {
-  claim every run in result { run.is_unbroken(crew, closures, max_stop) }
+// The stretches are the counter's at the rules' speed, in order. A run begins and ends with the
+// loom mostly running, and takes in the slow stretches of its brief stops.
+pub fn split(stretches: [Stretch], rules: StopRules) -> List<Run> {
+  claim every run in result { run.is_unbroken(rules.crew, rules.closures, rules.max_stop) }
   claim every run in result {
     every stretch in run.stretches { stretches.has(stretch) }
   }
@@ -88,7 +75,7 @@ pub fn split(
       continue
     }
 
-    last = last_of_run(stretches, first, top_pace, counter, speed, crew, closures, max_stop)
+    last = last_of_run(stretches, first, top_pace, rules)
     runs.push(Run { stretches: stretches[first..last + 1] })
     first = last + 1
   }
@@ -97,59 +84,28 @@ pub fn split(
 }
 
 // The position of the last stretch of the run that begins with this one.
-fn last_of_run(
-  stretches: [Stretch],
-  first: Size,
-  top_pace: Int,
-  counter: Counter,
-  speed: Speed,
-  crew: Timeline,
-  closures: Timeline,
-  max_stop: Size,
-) -> Size {
+fn last_of_run(stretches: [Stretch], first: Size, top_pace: Int, rules: StopRules) -> Size {
   require first < stretches.size
   claim first <= result < stretches.size
-  claim every i in first + 1..=result {
-    is_brief(stretches[i - 1].period.end, stretches[i].period.start, crew, closures, max_stop)
-  }
+  claim every i in first + 1..=result { follows_briefly(stretches, i, rules) }
 
   var last = first
   for at in first + 1..stretches.size {
-    invariant every i in first + 1..at {
-      is_brief(stretches[i - 1].period.end, stretches[i].period.start, crew, closures, max_stop)
-    }
+    invariant every i in first + 1..at { follows_briefly(stretches, i, rules) }
 
     still = Period { start: stretches[at - 1].period.end, end: stretches[at].period.start }
-    if not is_brief_stop(still, crew, closures, max_stop) { break }
+    if not rules.is_brief(still) { break }
     if stretches[at].is_slow() { continue }
-
-    // Measuring between all stretches would be slow. Where one follows another in open time, a stop
-    // can't show unless one of the two is down to about half of the loom's pace.
-    between = Period { start: stretches[last].period.end, end: stretches[at].period.start }
-    slower = min(stretches[last].best_pace, stretches[at].best_pace)
-    if closures.minutes_outside(between) > 0 or 9 * slower <= 5 * top_pace {
-      stop = counter.stop_between(between, speed, closures)
-      if stop.lost > i128(max_stop) * 100 or not crew.inside(stop.period).is_empty() { break }
-    }
-
+    if rules.loses_too_much(stretches[last], stretches[at], top_pace) { break }
     last = at
   }
 
   last
 }
 
-fn is_brief_stop(stop: Period, crew: Timeline, closures: Timeline, max_stop: Int) -> Bool {
-  claim result == is_brief(stop.start, stop.end, crew, closures, max_stop)
-
-  crew.minutes_outside(stop) == stop.minutes() and closures.minutes_outside(stop) <= max_stop
-}
-
-// Two readings that are far apart can hide a stop in the stretches between them. If the crew was
-// there, and the loom lost more time than a brief stop takes, it was presumably still being
-// adjusted.
-pub fn hides_adjustment(stretches: [Stretch], crew: Timeline, max_stop: Size) -> Bool {
-  lost = stretches.sum(stretch => stretch.shortfall)
-  lost > max_stop * 100 and stretches.any(stretch => not crew.inside(stretch.period).is_empty())
+spec fn follows_briefly(stretches: [Stretch], i: Int, rules: StopRules) -> Bool {
+  (start, end) = (stretches[i - 1].period.end, stretches[i].period.start)
+  is_brief(start, end, rules.crew, rules.closures, rules.max_stop)
 }
 
 // The run as far as it took to weave what the loom would weave at full speed in `steady` minutes.

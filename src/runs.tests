@@ -3,13 +3,18 @@ import ./helpers { stretch, timeline }
 import ./periods { all_time }
 import ./spells { readings_at, spells_of }
 
+// The loom's speed is 100, and it may stop for 5 minutes.
+fn runs_of(counter: Counter, crew: Timeline, closures: Timeline) -> List<Run> {
+  rules = StopRules { counter, speed: 100, crew, closures, max_stop: 5 }
+  split(counter.stretches(all_time, rules.speed, closures), rules)
+}
+
 // The runs of a loom that weaves at full speed in these spells, and is read as each begins and
 // ends.
 fn ends(spells: [(Minute, Minute)], crew: Timeline, closures: Timeline) -> List<(Int, Int)> {
   minutes = spells.flat_map(((start, end)) => [start, end])
   counter = Counter(readings_at(minutes, spells_of(spells, 60 * 100)))
-  found = split(counter.stretches(all_time, 100, closures), counter, 100, crew, closures, 5)
-  found.map(run => (run.start(), run.end()))
+  runs_of(counter, crew, closures).map(run => (run.start(), run.end()))
 }
 
 const never_there = timeline([])
@@ -40,14 +45,7 @@ test "a run is steady by its cloth, and not by the clock" {
 fn runs_in(woven: [Int]) -> Int {
   counter =
     Counter(List.filled_by(woven.size + 1, i => Reading { at: 5 * i, count: woven[..i].sum() }))
-  split(
-    counter.stretches(all_time, 100, never_there),
-    counter,
-    100,
-    never_there,
-    never_there,
-    5,
-  ).size
+  runs_of(counter, never_there, never_there).size
 }
 
 test "each side of a stop goes by its own pace" {
