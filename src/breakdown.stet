@@ -1,4 +1,5 @@
-// Sorts each minute of a changeover into work, waiting, trial or closed.
+// Sorts each minute of a changeover into work, waiting, trial or closed. A loom is idle while it
+// stands with no crew at it, and a wait is all the time for which it stays so.
 import ./periods { Period, Timeline }
 
 type Activity = work | waiting | trial | closed
@@ -65,7 +66,7 @@ pub fn Breakdown.new(
       :closed => closed += next - now
     }
 
-    // A closure neither ends an idle stretch nor adds to it, so it can't alter the plan.
+    // A closure neither ends a wait nor adds to it, so it can't alter the plan.
     match activity {
       :work | :trial => idle = 0
       :waiting => idle += next - now
@@ -94,7 +95,7 @@ pub spec fn Breakdown.is_count_of(
     and @closed == closed_minutes(@span.start, @span.end, running, crew, closures)
 }
 
-// Some idle stretch of the span has that many open minutes, and none has more.
+// Some wait in the span has that many open minutes, and none has more.
 pub spec fn Breakdown.has_longest_idle_of(
   self,
   running: Timeline,

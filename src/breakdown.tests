@@ -12,13 +12,13 @@ test "a watched trial is trial, and overtime is work" {
   expect found.parts() == (50, 10, 10, 30)
 }
 
-test "a minute of work or trial ends an idle stretch" {
+test "a minute of work or trial ends a wait" {
   (running, crew) = each((timeline([(30, 31)]), timeline([])), (timeline([]), timeline([(30, 31)])))
   expect Breakdown(period(0, 50), running, crew, timeline([])).longest_idle == 30
   expect Breakdown(period(0, 100), running, crew, timeline([])).longest_idle == 69
 }
 
-test "an idle stretch goes on after a closure, unless there was overtime in it" {
+test "a wait goes on after a closure, unless there was overtime in it" {
   (span, closures) = (period(0, 100), timeline([(20, 70)]))
   expect Breakdown(span, timeline([]), timeline([]), closures).longest_idle == 50
   expect Breakdown(span, timeline([]), timeline([(40, 41)]), closures).longest_idle == 30
@@ -50,7 +50,7 @@ test "matches a count made minute by minute" (
     == (work, waiting, trial, closed)
 }
 
-test "the longest idle stretch is the most waiting in any part that has no work or trial" (
+test "the longest wait is the most waiting in any part that has no work or trial" (
   running: List<(Early, Early)>,
   crew: List<(Early, Early)>,
   closures: List<(Early, Early)>,

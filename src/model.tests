@@ -160,7 +160,7 @@ fn runs(logs: Logs, name: Str, good: [Bool], rules: Rules) -> List<Run> {
 fn stop_in(logs: Logs, speed: Int, from: Int, to: Int) -> (Int, Int, Int) {
   (earlier, later) = (running_from(logs, speed, from - 2, -1), running_from(logs, speed, to + 1, 1))
   own = max(picks_in(logs, from - 1), picks_in(logs, to))
-  (before, after) = (usual_pace(earlier + later) else own, usual_pace(later + earlier) else own)
+  (before, after) = (usual_rate(earlier + later) else own, usual_rate(later + earlier) else own)
   (first, last) = (lost_in(logs, from - 1, before), lost_in(logs, to, after))
   var lost = first + last
   for minute in from..to { lost += lost_in(logs, minute, min(before, after)) }
@@ -179,10 +179,10 @@ fn running_from(logs: Logs, speed: Int, start: Int, step: Int) -> List<Int> {
   found
 }
 
-fn usual_pace(picks: [Int]) -> Int? { picks.first_items(4).sorted().get(min(picks.size, 4) / 2) }
+fn usual_rate(picks: [Int]) -> Int? { picks.first_items(4).sorted().get(min(picks.size, 4) / 2) }
 
-fn lost_in(logs: Logs, minute: Int, pace: Int) -> Int {
-  max(100 - 100 * picks_in(logs, minute) / pace, 0)
+fn lost_in(logs: Logs, minute: Int, rate: Int) -> Int {
+  max(100 - 100 * picks_in(logs, minute) / rate, 0)
 }
 
 fn count_minutes(logs: Logs, name: Str, start: Int, end: Int) -> [Int; 3] {

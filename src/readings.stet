@@ -1,5 +1,6 @@
 // Brings a counter's readings to whole minutes. Dropping their seconds would give one minute
-// another's picks, so the count at the start of a minute is estimated.
+// another's picks, so the count at the start of a minute is estimated. estimates.stet has the
+// allowances that are then made for it.
 import ./cells { minute_of, start_of }
 import ./counters { Reading, picks_between }
 import ./periods { Minute, Period, Timeline }
@@ -88,8 +89,8 @@ fn is_by_a_stop(logged: [LoggedReading], i: Int) -> Bool {
   logged[last].at - logged[first].at >= 1m
 }
 
-// The style isn't known yet, so overtime is told by the pace of the readings nearby. It has to be
-// nearer to the pace by the clock than either is to the pace in open time alone.
+// The style isn't known yet, so overtime is told by the rate of the readings nearby. It has to be
+// nearer to the rate by the clock than either is to the rate in open time alone.
 fn stood_while_closed(logged: [LoggedReading], i: Int, closures: Timeline) -> Bool {
   weaving = weaving_before(logged, i)
   open = weaving.open_time(closures)
@@ -98,16 +99,16 @@ fn stood_while_closed(logged: [LoggedReading], i: Int, closures: Timeline) -> Bo
   var nearby = 0.0
   for k in max(i - 2, 1)..min(i + 3, logged.size) {
     if k != i {
-      nearby = max(nearby, pace(rise_to(logged, k), logged[k].at - logged[k - 1].at))
+      nearby = max(nearby, picks_a_second(rise_to(logged, k), logged[k].at - logged[k - 1].at))
     }
   }
 
   picks = rise_to(logged, i)
-  (by_clock, while_open) = (pace(picks, weaving.time()), pace(picks, open))
+  (by_clock, while_open) = (picks_a_second(picks, weaving.time()), picks_a_second(picks, open))
   (nearby - by_clock).abs() > min((while_open - nearby).abs(), while_open - by_clock)
 }
 
-fn pace(picks: Int, time: Duration) -> F64 { F64(picks) / time.float_seconds() }
+fn picks_a_second(picks: Int, time: Duration) -> F64 { F64(picks) / time.float_seconds() }
 
 fn rise_to(logged: [LoggedReading], i: Int) -> Size {
   picks_between(logged[i - 1].count, logged[i].count)

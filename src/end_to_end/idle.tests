@@ -166,8 +166,7 @@ test "a minute over the idle limit is too long, before the crew's work or after 
   })
 }
 
-test "idle stretches aren't added together, and work, trial and later stops aren't idle"
-    with scenarios {
+test "waits aren't added together, and work, trial and later stops aren't idle" with scenarios {
   looms = [
     Day {
       ..poplin.also_weaving([("11:50", "12:00", 600), ("12:20", "13:50", 600)]),
@@ -274,7 +273,7 @@ test "the largest idle limit leaves nothing out" with scenarios {
   })
 }
 
-test "a closed day neither adds to an idle stretch nor ends it" with scenarios {
+test "a closed day neither adds to a wait nor ends it" with scenarios {
   waited = Day {
     weaving: [("06:00", "08:00", 600), ("2026-03-03 12:00", "2026-03-03 14:00", 600)],
     read: :every(30),
