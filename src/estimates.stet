@@ -77,13 +77,14 @@ pub fn discount_borrowed(
     return
   }
 
-  if previous is some(last) and lender.period.has(last.period.start) and not last.is_slow() {
-    return
+  // A lender that mostly ran is no earlier trial. It's only looked at again if it wasn't kept.
+  if previous is some(last) and lender.period.has(last.period.start) {
+    if not last.is_slow() { return }
+  } else {
+    var lent = List<Stretch>()
+    lender.find_stretches(edit lent, lender.period, speed, closures)
+    if not lent.is_empty() and not lent[0].is_slow() and keep(lent) { return }
   }
-
-  var lent = List<Stretch>()
-  lender.find_stretches(edit lent, lender.period, speed, closures)
-  if not lent.is_empty() and not lent[0].is_slow() and keep(lent) { return }
 
   sure_picks = interval.picks - interval.estimation.borrowed
   sure_pace = pace_of(sure_picks, interval.weaving_time(speed, closures), speed)

@@ -161,7 +161,7 @@ test "even weaving shows at its pace in every open minute, on whatever seconds i
   }
 }
 
-// Each pace is the least at which the crew can watch a loom that's read on whole minutes.
+// Each rate is the least at which the crew can watch a loom that's read on whole minutes.
 test "wandering seconds don't make a slow loom that's watched look adjusted" (seed: u32) {
   var rng = random.new(seed)
   (step, per_minute) = each((60, 250), (600, 250), (900, 335), (1200, 375))

@@ -48,19 +48,19 @@ fn runs_in(woven: [Int]) -> Int {
   runs_of(counter, never_there, never_there).size
 }
 
-test "each side of a stop goes by its own pace" {
+test "each side of a stop goes by its own rate" {
   (before, after) = each((500, 300), (300, 500))
   expect runs_in([before].repeat(5) + [0] + [after].repeat(5)) == 1
   expect runs_in([before].repeat(4) + [before * 4 / 5, 0] + [after].repeat(5)) == 2
   expect runs_in([before].repeat(5) + [0, after * 4 / 5] + [after].repeat(4)) == 2
 }
 
-test "neither another stop nearby nor a burst of picks alters the pace around a stop" {
+test "neither another stop nearby nor a burst of picks alters the rate around a stop" {
   expect runs_in([500, 500, 300, 300, 400, 0, 500, 500, 500, 500, 500]) == 2
   expect runs_in([500, 500, 500, 800, 500, 0, 500, 800, 500, 500, 500]) == 1
 }
 
-test "a trial of a few minutes goes by the pace on the stop's other side" {
+test "a trial of a few minutes goes by the rate on the stop's other side" {
   expect runs_in([300, 0, 500, 500, 500]) == 2
 }
 

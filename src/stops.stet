@@ -145,8 +145,11 @@ fn StopRules.lost_in(self, interval: Interval, rate: Rate) -> Hundredths {
 fn StopRules.rates_around(self, first: Int, last: Int) -> (Rate, Rate) {
   (before, after) = (@rates_beyond(first, -1), @rates_beyond(last, 1))
   if before.is_empty() and after.is_empty() {
-    own = max(@rate_in(@counter.intervals[first]), @rate_in(@counter.intervals[last]))
-    return (own, own)
+    own = [@counter.intervals[first], @counter.intervals[last]].map(
+      each => rate_of(each.picks, each.weaving_time(@speed, @closures))
+    )
+    faster = max(own[0], own[1])
+    return (faster, faster)
   }
 
   (middle_rate(before + after), middle_rate(after + before))
@@ -158,16 +161,17 @@ fn StopRules.rates_beyond(self, from: Int, step: Int) -> List<Rate> {
   while rates.size < rate_pairs and @counter.intervals.get(at) is some(interval) {
     at += step
     if interval.is_shut_down(@closures) { continue }
-    pace = pace_of(interval.picks, interval.weaving_time(@speed, @closures), @speed)
+    weaving_time = interval.weaving_time(@speed, @closures)
+    pace = pace_of(interval.picks, weaving_time, @speed)
     if pace < least_pace or pace > most_pace { break }
-    rates.push(@rate_in(interval))
+    rates.push(rate_of(interval.picks, weaving_time))
   }
 
   rates
 }
 
-fn StopRules.rate_in(self, interval: Interval) -> Rate {
-  i128(interval.picks) * minutes_an_hour / total_minutes(interval.weaving_time(@speed, @closures))
+fn rate_of(picks: i128, weaving_time: [Period]) -> Rate {
+  picks * minutes_an_hour / total_minutes(weaving_time)
 }
 
 fn middle_rate(rates: [Rate]) -> Rate {
