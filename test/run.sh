@@ -18,13 +18,21 @@ expect_text() {
   grep -qF -- "$2" "$1" || { echo "expected '$2' in $1, but got: $(cat "$1")"; exit 1; }
 }
 
-expect_exit 0 "$PROGRAM" plan "$(dirname "$0")/../example"
+top="$(dirname "$0")/.."
+
+# README.md shows all that its examples print.
+expect_in_readme() {
+  while read -r line; do expect_text "$top/README.md" "$line"; done < out
+}
+
+expect_exit 0 "$PROGRAM" plan "$top/example"
 expect_text out 'Measured 18 of 18 style changes.'
 expect_text out "yarn + width: these logs can't separate them"
+expect_in_readme
 
-expect_exit 0 "$PROGRAM" schedule "$(dirname "$0")/../example" '2026-03-14 18:00' --efficiency 80
+expect_exit 0 "$PROGRAM" schedule "$top/example" '2026-03-14 18:00' --efficiency 80
 expect_text out 'Scheduled 5 of 5 orders: 1 late and 1 at risk.'
-while read -r line; do expect_text "$(dirname "$0")/../README.md" "$line"; done < out
+expect_in_readme
 
 expect_exit 2 "$PROGRAM" list missing
 expect_text err 'no such file or folder'
